@@ -1,0 +1,14 @@
+import time { Date }
+import ./records { Records }
+
+pub fn day(text: Str) -> Date { Date.read(text) else panic("a test's dates are valid") }
+
+// Reads these rows, below each file's usual header, for a plan on 2027-01-07.
+pub fn records_of(fleet: [Str], hours: [Str], results: [Str]) -> Records {
+  Records.read(
+    day("2027-01-07"),
+    "tail,joined,left\n{fleet.join("\n")}",
+    "tail,hours\n{hours.join("\n")}",
+    "tail,date,hours,result\n{results.join("\n")}",
+  )
+}

@@ -1,0 +1,161 @@
+// Reads the week's three CSV files, and refuses them if they're damaged or contradict each other.
+import csv
+import time { Date }
+
+pub type Tail = Text where is_tail(it), "must be a tail number, in printable ASCII"
+pub type Hours = Decimal(2) where it >= 0
+pub type Outcome = clean | finding
+
+fn is_tail(text: Str) -> Bool {
+  not text.is_empty() and text.bytes.all(byte => byte is ' '..='~')
+}
+
+// An aircraft that's in the fleet, or once was. With no `joined`, it's been there from the start.
+pub data Aircraft { tail: Tail, joined: Date?, left: Date? }
+
+// Here and in an Inspection, `hours` is the airframe's total since it was new.
+data FlightHours { tail: Tail, hours: Hours }
+
+pub data Inspection { tail: Tail, date: Date, hours: Hours, result: Outcome }
+
+Aircraft is csv.Csv
+FlightHours is csv.Csv
+Inspection is csv.Csv
+
+// What's known on the planning date. Nothing in it is dated later.
+pub type Records {
+  pub readonly date: Date,
+  pub readonly aircraft: Map<Tail, Aircraft>,
+  pub readonly hours: Map<Tail, Hours>,
+  pub readonly inspections: List<Inspection>,
+}
+
+pub table Source | title: Str {
+  fleet          | "fleet list"
+  hours          | "flight hours"
+  results        | "inspection results"
+}
+
+pub data BadRecords { source: Source, message: Text }
+
+pub fn Records.read(date: Date, fleet_csv: Str, hours_csv: Str, results_csv: Str) -> Records {
+  aircraft = read_fleet(fleet_csv, date)
+  hours = read_hours(hours_csv, aircraft)
+  inspections = read_results(results_csv, date, aircraft, hours)
+  Records { date, aircraft, hours, inspections }
+}
+
+// The tail numbers of the aircraft that haven't left.
+pub fn Records.fleet(self) -> Set<Tail> {
+  var fleet = Set<Tail>()
+  for tail, aircraft in @aircraft {
+    if aircraft.left is none { fleet.add(tail) }
+  }
+
+  fleet
+}
+
+fn read_fleet(text: Str, today: Date) -> Map<Tail, Aircraft> {
+  var listed = Map<Tail, Aircraft>()
+  for row in read_rows<Aircraft>(:fleet, text, optional: ["joined", "left"]) {
+    tail = upper_case(row.value.tail)
+    (joined, left) = (row.value.joined, row.value.left)
+    if listed.has(tail) { fail row.error("{tail} is listed twice") }
+    if joined is some(date) { row.check_date(date, today) }
+    if left is some(date) { row.check_date(date, today) }
+    if joined is some(first) and left is some(last) and last < first {
+      fail row.error("{tail} left before it joined")
+    }
+
+    listed[tail] = Aircraft { tail, joined, left }
+  }
+
+  if not listed.any((_, aircraft) => aircraft.left is none) {
+    fail BadRecords { source: :fleet, message: "there are no aircraft in the fleet" }
+  }
+
+  listed
+}
+
+fn read_hours(text: Str, listed: Map<Tail, Aircraft>) -> Map<Tail, Hours> {
+  var hours = Map<Tail, Hours>()
+  for row in read_rows<FlightHours>(:hours, text) {
+    tail = row.known_tail(row.value.tail, listed)
+    if hours.has(tail) { fail row.error("{tail} is listed twice") }
+    hours[tail] = row.value.hours
+  }
+
+  for tail, aircraft in listed {
+    if aircraft.left is none and not hours.has(tail) {
+      fail BadRecords { source: :hours, message: "{tail} is in the fleet, but has no hours" }
+    }
+  }
+
+  hours
+}
+
+fn read_results(
+  text: Str,
+  today: Date,
+  listed: Map<Tail, Aircraft>,
+  hours: Map<Tail, Hours>,
+) -> List<Inspection> {
+  var inspections = List<Inspection>()
+  for row in read_rows<Inspection>(:results, text) {
+    tail = row.known_tail(row.value.tail, listed)
+    row.check_date(row.value.date, today)
+    if hours.get(tail) is some(flown) and row.value.hours > flown {
+      fail row.error("{tail} was inspected at {row.value.hours} hours, but has flown only {flown}")
+    }
+
+    inspections.push(Inspection { ..row.value, tail })
+  }
+
+  inspections
+}
+
+// A row of a file, with where it came from.
+type Row<T> { source: Source, line: Size, value: T }
+
+fn Row.error(self, message: Str) -> BadRecords {
+  BadRecords { source: @source, message: "line {@line}: {message}" }
+}
+
+// A mistyped year could otherwise make an aircraft look clean after every finding to come.
+fn Row.check_date(self, date: Date, today: Date) {
+  if date > today { fail @error("{date} is after the planning date, {today}") }
+}
+
+fn Row.known_tail(self, written: Tail, listed: Map<Tail, Aircraft>) -> Tail {
+  tail = upper_case(written)
+  if not listed.has(tail) { fail @error("{tail} isn't in the fleet list") }
+  tail
+}
+
+fn upper_case(tail: Tail) -> Tail { tail.upper_ascii() }
+
+fn read_rows<T: csv.Csv + Owned>(source: Source, text: Str, optional: [Str] = []) -> List<Row<T>> {
+  var reader = csv.named_reader(text, ',') catch e { fail BadRecords { source, message: "{e}" } }
+  reader.rename_columns(name => name.trim().lower_ascii()) catch e {
+    fail BadRecords { source, message: "{e}" }
+  }
+
+  // This is checked even with no rows, or an export that failed would read as "no findings".
+  for column in csv.column_names<T>() {
+    if not reader.names.has(column) and not optional.has(column) {
+      fail BadRecords { source, message: "there's no column named {column}" }
+    }
+  }
+
+  options = csv.RecordOptions { allow_missing: optional, trim_cells: true }
+  var rows = List<Row<T>>()
+  {
+    while reader.next() {
+      rows.push(Row { source, line: reader.line, value: reader.decode<T>(options) })
+    }
+  } catch e {
+    fail BadRecords { source, message: "{e}" }
+  }
+
+  rows
+}

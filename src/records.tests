@@ -1,0 +1,78 @@
+import ./helpers { day, records_of }
+
+fn refusal(fleet: [Str] = ["N1,,"], hours: [Str] = ["N1,100"], results: [Str] = []) -> Text {
+  _ = records_of(fleet, hours, results) catch e { return "{e.source.name}: {e.message}" }
+  "accepted"
+}
+
+test "a spreadsheet's export is read, whatever its case, spaces and extra columns" {
+  week = Records.read(
+    day("2027-01-07"),
+    "\u{feff}Type, Tail\r\nA320, n1 \r\nA321,G-ABCD\r\n",
+    "hours,tail\n100.25,N1\n\n0,g-abcd\n",
+    "tail,date,hours,result,remarks\nn1,2027-01-07,100.25,finding,\"crack, frame 40\"\n",
+  )
+
+  expect week.fleet().keys() == ["N1", "G-ABCD"]
+  expect week.hours == Map.of_pairs([("N1", 100.25), ("G-ABCD", 0)])
+  expect week.inspections
+    == [Inspection { tail: "N1", date: day("2027-01-07"), hours: 100.25, result: :finding }]
+}
+
+test "an aircraft that has left keeps its results, and needs no hours" {
+  week = records_of(["N1,,", "N2,,2027-01-07"], ["N1,100"], ["N2,2026-05-01,900,finding"])
+  expect week.fleet().keys() == ["N1"] and week.inspections.size == 1
+}
+
+test "a fleet list that can't be right is refused" {
+  expect refusal(fleet: []) == "fleet: there are no aircraft in the fleet"
+  expect refusal(fleet: ["N1,,2026-01-01"]) == "fleet: there are no aircraft in the fleet"
+  expect refusal(fleet: ["N1,,", "n1,,"]) == "fleet: line 3: N1 is listed twice"
+  expect refusal(fleet: ["N1,2026-01-02,2026-01-01"]) == "fleet: line 2: N1 left before it joined"
+  expect refusal(fleet: [each("N1,2027-01-08,", "N1,,2027-01-08")])
+    == "fleet: line 2: 2027-01-08 is after the planning date, 2027-01-07"
+}
+
+test "each aircraft in the fleet needs its hours, once" {
+  expect refusal(hours: []) == "hours: N1 is in the fleet, but has no hours"
+  expect refusal(hours: ["N1,1", "N1,2"]) == "hours: line 3: N1 is listed twice"
+  expect refusal(hours: ["N1,1", "N2,2"]) == "hours: line 3: N2 isn't in the fleet list"
+}
+
+test "a result that contradicts the other files or the date is refused" {
+  expect refusal(results: ["N2,2026-01-01,5,finding"])
+    == "results: line 2: N2 isn't in the fleet list"
+  expect refusal(results: ["N1,2072-01-01,5,clean"])
+    == "results: line 2: 2072-01-01 is after the planning date, 2027-01-07"
+  expect refusal(results: ["N1,2026-01-01,100.01,clean"])
+    == "results: line 2: N1 was inspected at 100.01 hours, but has flown only 100.00"
+}
+
+test "a damaged result is refused, with its line" {
+  row = each(
+    "N1,2026-01-01,5,cracked",
+    "N1,2026-01-01,5,",
+    "N1,2026-01-01,5,find",
+    "N1,2026-01-01,5",
+    "N1,2026-02-30,5,clean",
+    "N1,2026-01-01,-5,clean",
+    "N1,2026-01-01,5.001,clean",
+    "N1,2026-01-01,1e30,clean",
+    ",2026-01-01,5,clean",
+    "\"N1\n\",2026-01-01,5,clean",
+    "\"N1,2026-01-01,5,clean",
+  )
+
+  message = refusal(results: [row])
+  expect message.starts_with("results: ") and message.contains("line 2")
+}
+
+test "results with no header aren't taken for a clean history" {
+  results = each("", "export failed\n", "N1,2026-01-01,5,finding\n")
+  expect Records.read(
+    day("2027-01-07"),
+    "tail\nN1",
+    "tail,hours\nN1,100",
+    results,
+  ) fails BadRecords { source: :results, message: "there's no column named tail" }
+}
