@@ -1,0 +1,26 @@
+// The sampling state, which lives in Rust. sampler.rs answers the port.
+import time { Date }
+import ./records { Aircraft, Hours, Inspection, Records, Tail }
+
+// Where an aircraft stands. If it's never been inspected, all of its hours count.
+pub data Standing { last_inspected: Date?, hours_since: Hours }
+
+// A handle to the state. It's loaded once, and then answers all of a planning run's questions.
+pub foreign type Sampler
+
+pub port Sampling {
+  Sampler.load(aircraft: [Aircraft], hours: Map<Tail, Hours>, inspections: [Inspection]) -> Sampler
+
+  // The aircraft has to be in the fleet.
+  Sampler.standing(self, tail: Str) readonly -> Standing
+
+  // Chooses at least `size` aircraft, and lists them from the most hours since inspection down.
+  // A sample that repeats a tail number, or has one that isn't in `fleet`, stops the program.
+  Sampler.sample(self, fleet: Set<Tail>, size: Size) readonly -> List<Tail>
+    guarded claim Set.of(result).size == result.size
+    guarded claim result.all(tail => fleet.has(tail))
+}
+
+pub fn Sampler.of(week: Records) -> Sampler {
+  Sampler.load(week.aircraft.values(), week.hours, week.inspections)
+}
