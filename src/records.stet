@@ -45,8 +45,14 @@ pub fn Records.read(date: Date, fleet_csv: Str, hours_csv: Str, results_csv: Str
   Records { date, aircraft, hours, inspections }
 }
 
-// The tail numbers of the aircraft that haven't left.
+// The fleet is the aircraft that are listed and haven't left.
+pub spec fn Records.is_in_fleet(self, tail: Tail) -> Bool {
+  @aircraft.get(tail) is some(listed) and listed.left is none
+}
+
 pub fn Records.fleet(self) -> Set<Tail> {
+  claim every tail: Tail { result.has(tail) == @is_in_fleet(tail) }
+
   var fleet = Set<Tail>()
   for tail, aircraft in @aircraft {
     if aircraft.left is none { fleet.add(tail) }

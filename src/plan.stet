@@ -1,0 +1,70 @@
+// Questions the Rust sampler, and checks its answers. Nothing can be proved about the Rust, so the
+// claims here say that no Plan can skip the checks.
+import time { Date }
+import ./records { Hours, Records, Tail }
+import ./sampler { Sampler, Standing }
+
+pub type Percent = Decimal(2) where 0 <= it <= 100
+
+pub type Plan {
+  pub readonly date: Date,
+  pub readonly percent: Percent,
+  pub readonly fleet: Map<Tail, Standing>,
+  pub readonly sample: List<Tail>,
+}
+  // No tail number is in the sample twice, and each is in the fleet.
+  claim @sample.all_distinct(tail => tail)
+  claim every tail in @sample { @fleet.has(tail) }
+
+  // The sample is at least the required percentage of the fleet.
+  claim @sample.size * 10_000 >= @percent.units * @fleet.size
+
+  // An aircraft is only left out if another has more hours since its last inspection.
+  claim every tail, standing in @fleet {
+    @sample.has(tail) or any _, other in @fleet { other.hours_since > standing.hours_since }
+  }
+
+// The rule that one of the sampler's answers broke.
+pub table WrongAnswer | message: Str {
+  too_small           | "its sample is smaller than the required size"
+  misses_highest_time | "its sample leaves out an aircraft with the most hours"
+}
+
+// The percentage of the fleet, rounded up.
+pub fn required_size(percent: Percent, fleet_size: Size) -> Size {
+  claim result * 10_000 >= percent.units * fleet_size
+  claim (result - 1) * 10_000 < percent.units * fleet_size
+  claim result <= fleet_size
+
+  Size((i128(percent.units) * fleet_size + 9_999) / 10_000)
+}
+
+pub fn Plan.make(week: Records, percent: Percent) -> Plan {
+  claim if succeeds { result.date == week.date and result.percent == percent }
+  claim if succeeds {
+    every tail: Tail { result.fleet.has(tail) == week.is_in_fleet(tail) }
+  }
+
+  state = Sampler.of(week)
+  tails = week.fleet()
+  var fleet = Map<Tail, Standing>()
+  for tail in tails { fleet[tail] = state.standing(tail) }
+
+  size = required_size(percent, fleet.size)
+  sample = state.sample(tails, size)
+  if sample.size < size { fail WrongAnswer.too_small }
+  if not has_highest_time(sample, fleet) { fail WrongAnswer.misses_highest_time }
+
+  Plan { date: week.date, percent, fleet, sample }
+}
+
+// The most hours that any aircraft has flown since its last inspection, or none for no aircraft.
+pub fn most_hours(fleet: Map<Tail, Standing>) -> Hours? {
+  fleet.map((_, standing) => standing.hours_since).max()
+}
+
+fn has_highest_time(sample: [Tail], fleet: Map<Tail, Standing>) -> Bool {
+  most = most_hours(fleet)
+  sampled = Set.of(sample)
+  fleet.all((tail, standing) => standing.hours_since != most or sampled.has(tail))
+}
