@@ -6,11 +6,12 @@ mod stet;
 
 use std::cmp::Reverse;
 use std::collections::{BTreeMap, BTreeSet};
-use stet::{Aircraft, Hours, Inspection, Standing};
+use stet::{Aircraft, Escalation, Finding, Hours, Inspection, Outcome, Standing, TimeDate};
 
 pub struct Sampler {
     /// The aircraft that are in the fleet now, by tail number.
     fleet: BTreeMap<String, Standing>,
+    escalation: Escalation,
 }
 
 impl Sampler {
@@ -32,11 +33,15 @@ impl Sampler {
             .map(|each| (each.tail.clone(), standing(hours[&each.tail], history(&each.tail))))
             .collect();
 
-        Sampler { fleet }
+        Sampler { fleet, escalation: escalation(aircraft, inspections) }
     }
 
     pub fn standing(&self, tail: &str) -> Standing {
         self.fleet[tail].clone()
+    }
+
+    pub fn escalation(&self) -> Escalation {
+        self.escalation.clone()
     }
 
     /// Chooses from the fleet that was loaded. `_fleet` is only there for the planner's check.
@@ -45,8 +50,11 @@ impl Sampler {
             self.fleet.iter().map(|(tail, standing)| (tail, standing.hours_since)).collect();
         ranked.sort_by_key(|&(tail, hours)| (Reverse(hours), tail));
 
-        let tied_for_most = ranked.iter().take_while(|(_, hours)| *hours == ranked[0].1).count();
-        ranked.truncate(size.max(tied_for_most));
+        if !matches!(self.escalation, Escalation::Open { .. }) {
+            let tied_for_most = ranked.iter().take_while(|each| each.1 == ranked[0].1).count();
+            ranked.truncate(size.max(tied_for_most));
+        }
+
         ranked.into_iter().map(|(tail, _)| tail.clone()).collect()
     }
 }
@@ -59,4 +67,56 @@ fn standing(flown: Hours, history: &[&Inspection]) -> Standing {
         last_inspected: last.map(|inspection| inspection.date),
         hours_since: Hours::from_units(flown.units() - inspected_at),
     }
+}
+
+/// Only the latest finding matters, since whatever clears it clears the earlier ones too.
+fn escalation(aircraft: &[Aircraft], inspections: &[Inspection]) -> Escalation {
+    let Some(finding) = latest_finding(inspections) else {
+        return Escalation::NoFindings;
+    };
+
+    let mut first_clean: BTreeMap<&str, TimeDate> = BTreeMap::new();
+    for inspection in inspections {
+        if inspection.result == Outcome::Clean && inspection.date > finding.date {
+            let first = first_clean.entry(&inspection.tail).or_insert(inspection.date);
+            *first = inspection.date.min(*first);
+        }
+    }
+
+    // Each day is judged by the fleet as it was then, so that an aircraft that joins later doesn't
+    // reopen an escalation that has closed.
+    let is_fleet_clean = |day: TimeDate| {
+        let mut fleet = aircraft.iter().filter(|each| was_in_fleet(each, day)).peekable();
+        fleet.peek().is_some()
+            && fleet.all(|each| first_clean.get(&*each.tail).is_some_and(|&clean| clean <= day))
+    };
+
+    // The answer can only change on a day when an aircraft is first found clean, joins or leaves.
+    let mut days: BTreeSet<TimeDate> = first_clean.values().copied().collect();
+    days.extend(aircraft.iter().flat_map(|each| [each.joined, each.left]).flatten());
+    if let Some(&cleared_on) = days.range(finding.date..).find(|&&day| is_fleet_clean(day)) {
+        return Escalation::Closed { finding, cleared_on };
+    }
+
+    let awaiting = aircraft
+        .iter()
+        .filter(|each| each.left.is_none() && !first_clean.contains_key(&*each.tail))
+        .map(|each| each.tail.clone())
+        .collect();
+
+    Escalation::Open { finding, awaiting }
+}
+
+fn latest_finding(inspections: &[Inspection]) -> Option<Finding> {
+    let findings = inspections.iter().filter(|each| each.result == Outcome::Finding);
+    let date = findings.clone().map(|each| each.date).max()?;
+    let tails: BTreeSet<&String> =
+        findings.filter(|each| each.date == date).map(|each| &each.tail).collect();
+
+    Some(Finding { date, tails: tails.into_iter().cloned().collect() })
+}
+
+fn was_in_fleet(aircraft: &Aircraft, day: TimeDate) -> bool {
+    aircraft.joined.is_none_or(|joined| joined <= day)
+        && aircraft.left.is_none_or(|left| day < left)
 }

@@ -5,6 +5,14 @@ import ./records { Aircraft, Hours, Inspection, Records, Tail }
 // Where an aircraft stands. If it's never been inspected, all of its hours count.
 pub data Standing { last_inspected: Date?, hours_since: Hours }
 
+// The day of the latest finding, and the aircraft that had one that day.
+pub data Finding { date: Date, tails: List<Tail> }
+
+pub type Escalation =
+  | no_findings
+  | open(finding: Finding, awaiting: Set<Tail>)  // These have had no clean inspection since.
+  | closed(finding: Finding, cleared_on: Date)
+
 // A handle to the state. It's loaded once, and then answers all of a planning run's questions.
 pub foreign type Sampler
 
@@ -14,7 +22,10 @@ pub port Sampling {
   // The aircraft has to be in the fleet.
   Sampler.standing(self, tail: Str) readonly -> Standing
 
-  // Chooses at least `size` aircraft, and lists them from the most hours since inspection down.
+  Sampler.escalation(self) readonly -> Escalation
+
+  // Chooses at least `size` aircraft, or all of them while an escalation is open, and lists them
+  // from the most hours since inspection down.
   // A sample that repeats a tail number, or has one that isn't in `fleet`, stops the program.
   Sampler.sample(self, fleet: Set<Tail>, size: Size) readonly -> List<Tail>
     guarded claim Set.of(result).size == result.size

@@ -47,3 +47,54 @@ test "the guard stops a sample with an aircraft that isn't in the fleet" {
     () => Sampler.of(week).sample(Set.of<Tail>(["N2"]), 1)
   ) fails tasks.StopReport { .. }
 }
+
+test "a finding puts the whole fleet in the sample, even an aircraft that's since been clean" {
+  results = ["N1,2026-03-01,4,finding", "N2,2026-03-02,3,clean"]
+  expect sample_of(["N1,4", "N2,3", "N3,2", "N4,1"], 1, results) == ["N3", "N4", "N1", "N2"]
+}
+
+// Describes the escalation after a finding on N1 on 2026-03-01, and then these results.
+fn escalation_after(results: [Str], others: [Str] = ["N2,,"]) -> Text {
+  fleet = ["N1,,"] + others
+  hours = fleet.map(row => "{row.cut(',').0},100")
+  week = records_of(fleet, hours.map(row => row[..]), ["N1,2026-03-01,50,finding"] + results)
+  match Sampler.of(week).escalation() {
+    :no_findings => "no findings"
+    :open(finding, awaiting) => "{finding.date}: awaiting {awaiting.keys().join(" ")}"
+    :closed(finding, cleared_on) => "{finding.date}: cleared on {cleared_on}"
+  }
+}
+
+test "an escalation closes when the last aircraft is inspected clean" {
+  expect escalation_after([]) == "2026-03-01: awaiting N1 N2"
+  expect escalation_after(["N2,2026-03-02,60,clean"]) == "2026-03-01: awaiting N1"
+  expect escalation_after(["N1,2026-03-09,60,clean", "N2,2026-03-02,60,clean"])
+    == "2026-03-01: cleared on 2026-03-09"
+}
+
+test "a clean inspection before a finding, or on its day, doesn't count" {
+  expect escalation_after(["N1,2026-03-01,60,clean", "N2,2026-02-28,60,clean"])
+    == "2026-03-01: awaiting N1 N2"
+}
+
+test "a second finding starts the escalation over" {
+  results = ["N1,2026-03-02,60,clean", "N2,2026-03-03,60,finding", "N2,2026-03-04,60,clean"]
+  expect escalation_after(results) == "2026-03-03: awaiting N1"
+}
+
+test "an aircraft that joins is waited for, but doesn't reopen an escalation" {
+  results = ["N1,2026-03-09,60,clean"]
+  expect escalation_after(results, ["N2,2026-03-09,"]) == "2026-03-01: awaiting N2"
+  expect escalation_after(results, ["N2,2026-03-10,"]) == "2026-03-01: cleared on 2026-03-09"
+}
+
+test "an aircraft that leaves is no longer waited for" {
+  expect escalation_after(["N1,2026-03-09,60,clean"], ["N2,,2026-04-01"])
+    == "2026-03-01: cleared on 2026-04-01"
+}
+
+test "a finding outlasts its aircraft, even if the fleet is empty for a while" {
+  week = records_of(["N1,,2026-03-02", "N2,2026-04-01,"], ["N2,5"], ["N1,2026-03-01,50,finding"])
+  expect Sampler.of(week).escalation()
+    == :open(Finding { date: day("2026-03-01"), tails: ["N1"] }, Set.of(["N2"]))
+}
