@@ -1,8 +1,9 @@
 // Questions the Rust sampler, and checks its answers. Nothing can be proved about the Rust, so the
 // claims here say that no Plan can skip the checks.
 import time { Date }
+import ./clearance
 import ./records { Hours, Records, Tail }
-import ./sampler { Sampler, Standing }
+import ./sampler { Escalation, Sampler, Standing }
 
 pub type Percent = Decimal(2) where 0 <= it <= 100
 
@@ -10,6 +11,7 @@ pub type Plan {
   pub readonly date: Date,
   pub readonly percent: Percent,
   pub readonly fleet: Map<Tail, Standing>,
+  pub readonly escalation: Escalation,
   pub readonly sample: List<Tail>,
 }
   // No tail number is in the sample twice, and each is in the fleet.
@@ -24,10 +26,17 @@ pub type Plan {
     @sample.has(tail) or any _, other in @fleet { other.hours_since > standing.hours_since }
   }
 
+  // While an escalation is open, every aircraft is scheduled.
+  claim if @escalation is :open(_, _) {
+    every tail, _ in @fleet { @sample.has(tail) }
+  }
+
 // The rule that one of the sampler's answers broke.
 pub table WrongAnswer | message: Str {
   too_small           | "its sample is smaller than the required size"
   misses_highest_time | "its sample leaves out an aircraft with the most hours"
+  misses_escalation   | "its sample leaves out an aircraft during an escalation"
+  misses_finding      | "it reports no open escalation, but the records don't bear that out"
 }
 
 // The percentage of the fleet, rounded up.
@@ -45,6 +54,13 @@ pub fn Plan.make(week: Records, percent: Percent) -> Plan {
     every tail: Tail { result.fleet.has(tail) == week.is_in_fleet(tail) }
   }
 
+  // No aircraft is spared while a finding is outstanding, whatever the sampler says.
+  claim if succeeds {
+    clearance.every_finding_is_cleared(week) or every tail: Tail {
+      if week.is_in_fleet(tail) { result.sample.has(tail) }
+    }
+  }
+
   state = Sampler.of(week)
   tails = week.fleet()
   var fleet = Map<Tail, Standing>()
@@ -55,7 +71,14 @@ pub fn Plan.make(week: Records, percent: Percent) -> Plan {
   if sample.size < size { fail WrongAnswer.too_small }
   if not has_highest_time(sample, fleet) { fail WrongAnswer.misses_highest_time }
 
-  Plan { date: week.date, percent, fleet, sample }
+  escalation = state.escalation()
+  if escalation is :open(_, _) {
+    if not Set.of(sample).has_all(tails) { fail WrongAnswer.misses_escalation }
+  } else if not clearance.is_confirmed(week, escalation) {
+    fail WrongAnswer.misses_finding
+  }
+
+  Plan { date: week.date, percent, fleet, escalation, sample }
 }
 
 // The most hours that any aircraft has flown since its last inspection, or none for no aircraft.

@@ -1,5 +1,5 @@
-import ./helpers { records_of }
-import ./sampler { Sampling }
+import ./helpers { day, records_of }
+import ./sampler { Finding, Sampling }
 
 expect required_size(25, 8) == 2
 expect required_size(25, 9) == 3
@@ -7,8 +7,8 @@ expect required_size(7, 100) == 7  // In floating point, this comes to just over
 expect required_size(0.01, 1) == 1
 expect required_size(100, 9) == 9
 
-fn three_aircraft() -> Records {
-  records_of(["N1,,", "N2,,", "N3,,"], ["N1,10", "N2,30", "N3,20"], [])
+fn three_aircraft(results: [Str] = []) -> Records {
+  records_of(["N1,,", "N2,,", "N3,,"], ["N1,10", "N2,30", "N3,20"], results)
 }
 
 test "the sample grows with the percentage, from the most hours down" {
@@ -26,4 +26,40 @@ test "a sample that's too small is refused" {
 test "a sample without the highest-time aircraft is refused" {
   Sampling.sample.answer_next(["N3", "N1"])
   expect Plan.make(three_aircraft(), 50) fails WrongAnswer.misses_highest_time
+}
+
+test "a sample that spares an aircraft during an escalation is refused" {
+  Sampling.sample.answer_next(["N2", "N3"])
+  expect Plan.make(
+    three_aircraft(["N1,2026-03-01,0,finding"]),
+    50,
+  ) fails WrongAnswer.misses_escalation
+}
+
+test "an overlooked finding is refused" {
+  Sampling.escalation.answer_next(:no_findings)
+  expect Plan.make(three_aircraft(["N1,2026-03-01,0,finding"]), 50) fails WrongAnswer.misses_finding
+}
+
+fn cleared_on_march_9() -> Records {
+  three_aircraft([
+    "N1,2026-02-01,0,finding",
+    "N1,2026-03-01,0,finding",
+    "N1,2026-03-02,0,clean",
+    "N2,2026-03-02,0,clean",
+    "N3,2026-03-09,0,clean",
+  ])
+}
+
+test "sampling resumes once the whole fleet is clean" {
+  expect Plan.make(cleared_on_march_9(), 50).sample == ["N2", "N3"]
+}
+
+test "an escalation that's closed too early, in the future or for an older finding is refused" {
+  (found_on, cleared_on) =
+    each(("2026-03-01", "2026-03-08"), ("2026-03-01", "2027-01-08"), ("2026-02-01", "2026-03-09"))
+
+  finding = Finding { date: day(found_on), tails: ["N1"] }
+  Sampling.escalation.answer_next(:closed(finding, day(cleared_on)))
+  expect Plan.make(cleared_on_march_9(), 50) fails WrongAnswer.misses_finding
 }

@@ -1,0 +1,63 @@
+// Checks against the records themselves that no finding is outstanding. The sampler names the day
+// when the fleet was cleared, so this only has to confirm it.
+import time { Date }
+import ./records { Aircraft, Records, Tail }
+import ./sampler { Escalation }
+
+// For each finding, there's been a day by which the whole fleet had been inspected clean since.
+pub spec fn every_finding_is_cleared(week: Records) -> Bool {
+  every found in week.inspections {
+    if found.result == :finding {
+      any day: Date {
+        day <= week.date and was_inspected_clean(week, found.date, day)
+      }
+    }
+  }
+}
+
+// The fleet had aircraft on `day`, and each had had a clean inspection on a day after `found_on`.
+spec fn was_inspected_clean(week: Records, found_on: Date, day: Date) -> Bool {
+  (any _, aircraft in week.aircraft { is_member(aircraft, day) })
+    and every tail, aircraft in week.aircraft {
+      if is_member(aircraft, day) {
+        any done in week.inspections {
+          done.tail == tail and done.result == :clean and found_on < done.date <= day
+        }
+      }
+    }
+}
+
+spec fn is_member(aircraft: Aircraft, day: Date) -> Bool {
+  not (aircraft.joined is some(joined) and day < joined)
+    and not (aircraft.left is some(left) and left <= day)
+}
+
+// Returns true if the escalation isn't open, and the records bear that out.
+pub fn is_confirmed(week: Records, escalation: Escalation) -> Bool {
+  claim if result { every_finding_is_cleared(week) }
+
+  match escalation {
+    :no_findings => week.inspections.all(done => done.result == :clean)
+    :open(_, _) => false
+    :closed(finding, day) => day <= week.date
+      and week.inspections.all(done => done.result == :clean or done.date <= finding.date)
+      and is_fleet_clean(week, finding.date, day)
+  }
+}
+
+fn is_fleet_clean(week: Records, found_on: Date, day: Date) -> Bool {
+  claim if result { was_inspected_clean(week, found_on, day) }
+
+  var clean = Set<Tail>()
+  for done in week.inspections {
+    if done.result == :clean and found_on < done.date <= day { clean.add(done.tail) }
+  }
+
+  week.aircraft.any((_, aircraft) => was_in_fleet(aircraft, day))
+    and week.aircraft.all((tail, aircraft) => clean.has(tail) or not was_in_fleet(aircraft, day))
+}
+
+fn was_in_fleet(aircraft: Aircraft, day: Date) -> Bool {
+  has_joined = if aircraft.joined is some(joined) { joined <= day } else { true }
+  has_joined and if aircraft.left is some(left) { day < left } else { true }
+}
