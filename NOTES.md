@@ -1,7 +1,7 @@
 # Notes
 
 ## Open questions
-The spec leaves these open. In each, the planner takes the reading that inspects more.
+The spec leaves these open. Where one reading inspects more, the planner takes it.
 
 - **Is an aircraft that's already been inspected clean scheduled again while an escalation is open?** Yes, since the spec says every aircraft, until the whole fleet is clean. The plan shows which ones the escalation still waits for.
 - **Does a second finding start the escalation over?** Yes. Only clean inspections after the latest finding count.
@@ -15,3 +15,17 @@ The spec leaves these open. In each, the planner takes the reading that inspects
 3. No tail number is in the sample twice, and each one is in the fleet.
 4. After any finding, every aircraft is scheduled, until the whole fleet has been inspected clean.
 5. Records that are damaged or contradict each other give an error, and never a plan.
+
+## Other rules
+- An aircraft that's never been inspected counts all of its hours. An inspection with a finding resets the count, as a clean one does.
+- The rest of the sample goes by hours since inspection. A tie there goes by tail number, in alphabetical order.
+- The aircraft that had the finding needs a later clean inspection, like any other.
+- An escalation closes on the first day when every aircraft then in the fleet has been inspected clean. An aircraft is in the fleet on the day that it joins, and not on the day that it leaves. A finding still counts after its aircraft has left.
+- The plan names only the findings of the latest day that had any.
+- Tail numbers are printable ASCII. Their case, the case of column names, and spaces around a cell are ignored, and so are extra columns.
+- Records are refused if:
+  - a date is after the planning date, which by default is today in the local time zone
+  - the fleet is empty, or an aircraft left before it joined
+  - a tail number is twice in the fleet list or the hours, or has hours or a result but isn't in the fleet list
+  - an aircraft in the fleet has no hours, or an aircraft has fewer than it had at an inspection
+  - a file lacks a required column, even if it has no rows

@@ -13,7 +13,7 @@ data Options {
   fleet: cli.File,    // CSV: tail, and optionally joined and left
   hours: cli.File,    // CSV: tail, hours
   results: cli.File,  // CSV: tail, date, hours, result (clean or finding)
-  percent: Percent,   // the share of the fleet to sample, from 0 to 100
+  percent: Percent,   // the share of the fleet to sample
   date: Date?,        // the planning date, if it isn't today
 }
 
