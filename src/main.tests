@@ -97,3 +97,131 @@ test "a plan that can't be written exits with 3" with scenarios {
     expect process.wait_for_exit(1m) == 3
   })
 }
+
+// Runs the command on these rows, with N1, N2 and N3 now at 9000, 8000 and 7000 hours.
+fn expect_run(
+  results: [Str],
+  expected: CommandResult,
+  fleet: [Str] = ["N1,,", "N2,,", "N3,,"],
+  percent: Int = 25,
+) {
+  scenarios.run(main, autostart: false, () => {
+    write_file("fleet", "tail,joined,left\n{fleet.join("\n")}\n")
+    write_file("hours", "tail,hours\nN1,9000\nN2,8000\nN3,7000\n")
+    write_file("results", "{header}{results.join("\n")}\n")
+    expect run_command("fleet hours results --percent {percent} --date 2027-01-07") == expected
+  })
+}
+
+fn bad_results(message: Str) -> CommandResult {
+  CommandResult { exit_code: 1, stderr: "fleetplan: inspection results: {message}\n" }
+}
+
+const awaiting_n3: [Str] = [
+  "N3,2026-01-10,6000,clean",
+  "N1,2026-03-01,8000,finding",
+  "N1,2026-03-05,8000,clean",
+  "N2,2026-03-05,7000,clean",
+]
+
+test "a result with a mistyped year is refused, and doesn't close the escalation" with scenarios {
+  expect_run(
+    awaiting_n3 + ["N3,2026-06-01,4200,clean"],
+    bad_results(
+      "N3's hours go down from 6000.00 on 2026-01-10 (line 2) to 4200.00 on 2026-06-01 (line 6)"
+    ),
+  )
+}
+
+test "with the year put right, the escalation is still open" with scenarios {
+  stdout = """
+    Inspection plan for the interval starting 2027-01-07
+
+    Fleet: 3 aircraft
+    Required sample: 3 (the whole fleet; normally 1, which is 25% of the fleet, rounded up)
+    Escalation: OPEN (latest finding on 2026-03-01, on N1; 1 aircraft not yet inspected clean)
+
+    Inspect 3 aircraft:
+    Tail  Hours since  Last inspected  Why
+    N1        1000.00  2026-03-05      escalation: clean, but others aren't; most hours
+    N2        1000.00  2026-03-05      escalation: clean, but others aren't; most hours
+    N3        1000.00  2026-01-10      escalation: not yet inspected clean; most hours
+
+    """
+
+  expect_run(awaiting_n3 + ["N3,2025-06-01,4200,clean"], CommandResult { stdout })
+}
+
+test "hours that go down are refused, however old the rows and in any order" with scenarios {
+  expect_run(
+    [
+      "N2,2026-11-01,7900,clean",
+      "n2,2024-05-01,2999.99,finding",
+      "N1,2026-02-01,8000,clean",
+      "N2,2024-04-01,3000,clean",
+    ],
+    bad_results(
+      "N2's hours go down from 3000.00 on 2024-04-01 (line 5) to 2999.99 on 2024-05-01 (line 3)"
+    ),
+  )
+}
+
+test "hours that go down are refused for an aircraft that has left" with scenarios {
+  expect_run(
+    ["N4,2026-02-01,30000,clean", "N4,2026-08-01,3100,clean"],
+    bad_results(
+      "N4's hours go down from 30000.00 on 2026-02-01 (line 2) to 3100.00 on 2026-08-01 (line 3)"
+    ),
+    fleet: ["N1,,", "N2,,", "N3,,", "N4,,2026-09-30"],
+  )
+}
+
+test "each result of one date is compared with a later date's" with scenarios {
+  expect_run(
+    ["N1,2026-02-01,8010,clean", "N1,2026-02-01,8000,clean", "N1,2026-02-02,8005,clean"],
+    bad_results(
+      "N1's hours go down from 8010.00 on 2026-02-01 (line 2) to 8005.00 on 2026-02-02 (line 4)"
+    ),
+  )
+}
+
+test "each result of one date is compared with an earlier date's" with scenarios {
+  expect_run(
+    ["N1,2026-02-01,8000,clean", "N1,2026-02-02,8020,clean", "N1,2026-02-02,7990,clean"],
+    bad_results(
+      "N1's hours go down from 8000.00 on 2026-02-01 (line 2) to 7990.00 on 2026-02-02 (line 4)"
+    ),
+  )
+}
+
+test "records that are unusual, but whose hours never go down, get a plan" with scenarios {
+  stdout = """
+    Inspection plan for the interval starting 2027-01-07
+
+    Fleet: 3 aircraft
+    Required sample: 3 (100% of the fleet, rounded up)
+    Escalation: none open (no findings on record)
+
+    Inspect 3 aircraft:
+    Tail  Hours since  Last inspected  Why
+    N1         990.00  2026-02-01      most hours since inspection
+    N2         500.00  2026-05-01      next by hours, to fill the sample
+    N3         100.00  2026-08-01      next by hours, to fill the sample
+
+    """
+
+  // N1 has two results of one date, N3 was parked, N2 hadn't yet joined and N4 had left.
+  expect_run(
+    [
+      "N1,2026-02-01,8010,clean",
+      "N1,2026-02-01,8000,clean",
+      "N3,2026-08-01,6900,clean",
+      "N3,2026-04-01,6900,clean",
+      "N2,2026-05-01,7500,clean",
+      "N4,2026-10-05,30000,clean",
+    ],
+    CommandResult { stdout },
+    fleet: ["N1,,", "N2,2026-10-01,", "N3,,", "N4,,2026-09-30"],
+    percent: 100,
+  )
+}
