@@ -29,6 +29,16 @@ pub type Records {
   pub readonly hours: Map<Tail, Hours>,
   pub readonly inspections: List<Inspection>,
 }
+  claim hours_never_go_down(@inspections)
+
+// No aircraft has a result with fewer hours than one of an earlier date.
+spec fn hours_never_go_down(inspections: [Inspection]) -> Bool {
+  every earlier in inspections {
+    every later in inspections {
+      if earlier.tail == later.tail and earlier.date < later.date { earlier.hours <= later.hours }
+    }
+  }
+}
 
 pub table Source | title: Str {
   fleet          | "fleet list"

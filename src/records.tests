@@ -76,3 +76,43 @@ test "results with no header aren't taken for a clean history" {
     results,
   ) fails BadRecords { source: :results, message: "there's no column named tail" }
 }
+
+// With so few values, results often share an aircraft, a date or their hours.
+type Few = Int where 1 <= it <= 3
+data Drawn { id: Few, month: Few, hours: Few, result: Outcome, is_lower_case: Bool }
+type DrawnRows = List<Drawn> where it.size <= 12
+
+// Compares every pair of rows, and gives each message that the records could be refused with.
+fn clashes(rows: [Drawn]) -> List<Text> {
+  var messages = List<Text>()
+  for i, earlier in rows {
+    for j, later in rows {
+      if earlier.id == later.id and earlier.month < later.month and later.hours < earlier.hours {
+        from = "{earlier.hours}.00 on 2026-0{earlier.month}-01 (line {i + 2})"
+        to = "{later.hours}.00 on 2026-0{later.month}-01 (line {j + 2})"
+        messages.push("results: N{earlier.id}'s hours go down from {from} to {to}")
+      }
+    }
+  }
+
+  messages
+}
+
+test "results are refused just when two of them clash, and those are named" (rows: DrawnRows) {
+  lines = rows.map(row => {
+    letter = if row.is_lower_case { "n" } else { "N" }
+    "{letter}{row.id},2026-0{row.month}-01,{row.hours},{row.result.name}"
+  })
+
+  // A long list nearly always has a clash, so each shorter one is tried too.
+  for size in 0..=rows.size {
+    answer = refusal(
+      fleet: ["N1,,", "N2,2026-02-01,", "N3,,2026-02-01"],
+      hours: ["N1,3", "N2,3"],
+      results: lines[..size].map(line => line[..]),
+    )
+
+    expected = clashes(rows[..size])
+    if expected.is_empty() { expect answer == "accepted" } else { expect expected.has(answer) }
+  }
+}
