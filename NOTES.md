@@ -15,6 +15,7 @@ The spec leaves these open. Where one reading inspects more, the planner takes i
 3. No tail number is in the sample twice, and each one is in the fleet.
 4. After any finding, every aircraft is scheduled, until the whole fleet has been inspected clean.
 5. Records that are damaged or contradict each other give an error, and never a plan.
+6. No plan is made from results in which an aircraft's hours go down from one date to a later one.
 
 ## Other rules
 - An aircraft that's never been inspected counts all of its hours. An inspection with a finding resets the count, as a clean one does.
@@ -28,4 +29,9 @@ The spec leaves these open. Where one reading inspects more, the planner takes i
   - the fleet is empty, or an aircraft left before it joined
   - a tail number is twice in the fleet list or the hours, or has hours or a result but isn't in the fleet list
   - an aircraft in the fleet has no hours, or an aircraft has fewer than it had at an inspection
+  - an aircraft has a result with fewer hours than any of its results of an earlier date, clean or not, however old, and even if it has left. The message gives the tail number, and the line, date and hours of both rows. If several pairs clash, it names one
   - a file lacks a required column, even if it has no rows
+- These results are accepted:
+  - equal hours on different dates, as for a parked aircraft
+  - different hours on one date, in any order. Each is still compared with every other date's
+  - those dated before an aircraft joined or after it left

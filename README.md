@@ -29,7 +29,7 @@ N101FA      1590.50  2026-06-04      next by hours, to fill the sample
 |-|-|-|
 | Fleet list | `tail`, and optionally `joined` and `left` | When an aircraft leaves, keep its row and fill in `left`. Give a new one its `joined` date, or it reopens the last escalation. |
 | Flight hours | `tail`, `hours` | Each aircraft's total airframe hours now. |
-| Results | `tail`, `date`, `hours`, `result` | The whole history, in any order. `hours` is the airframe's total at the inspection, and `result` is `clean` or `finding`. |
+| Results | `tail`, `date`, `hours`, `result` | The whole history, in any order. `hours` is the airframe's total at the inspection, and `result` is `clean` or `finding`. An aircraft's hours can't go down from one date to a later one. |
 
 Each file is CSV with a header row. Dates are written as 2027-01-07. Hours and the percentage can have two decimal places.
 
@@ -43,6 +43,6 @@ The sampling state is in Rust (src/sampler.rs), where nothing is proved. So thes
 - The sample has every aircraft with the most hours since inspection, going by the hours that the Rust reports.
 - Every aircraft is scheduled, unless each finding on record was followed by a day by which the whole fleet had been inspected clean. This goes by the records, and not by the Rust's word.
 
-It's also proved that the required size is exactly the percentage, rounded up.
+It's also proved that the required size is exactly the percentage, rounded up, and that no plan is made from results in which, as they were read, an aircraft's hours go down from one date to a later one.
 
-These are **only tested**: that the Rust's answers pass the checks, its count of hours since inspection, its choice of the rest of the sample, that it closes an escalation as soon as it should, and which aircraft it says are still awaited. All of those are compared with a model, on generated histories. Reading the files, refusing bad records and printing the plan are tested by examples.
+These are **only tested**: that the Rust's answers pass the checks, its count of hours since inspection, its choice of the rest of the sample, that it closes an escalation as soon as it should, and which aircraft it says are still awaited. All of those are compared with a model, on generated histories. That results whose hours never go down aren't refused for it, and that a refusal names two rows that clash, are tested on generated rows. Reading the files, refusing other bad records and printing the plan are tested by examples.

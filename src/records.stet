@@ -116,8 +116,15 @@ fn read_results(
   listed: Map<Tail, Aircraft>,
   hours: Map<Tail, Hours>,
 ) -> List<Inspection> {
-  var inspections = List<Inspection>()
+  claim if succeeds { hours_never_go_down(result) }
+
+  var inspections = List<Inspection>(), readings = Map<Tail, List<Reading>>()
   for row in read_rows<Inspection>(:results, text) {
+    invariant every done in inspections {
+      readings.get(done.tail) is some(history)
+        and any reading in history { reading.date == done.date and reading.hours == done.hours }
+    }
+
     tail = row.known_tail(row.value.tail, listed)
     row.check_date(row.value.date, today)
     if hours.get(tail) is some(flown) and row.value.hours > flown {
@@ -125,9 +132,53 @@ fn read_results(
     }
 
     inspections.push(Inspection { ..row.value, tail })
+    reading = Reading { date: row.value.date, hours: row.value.hours, line: row.line }
+    readings.get_or_insert(tail, []).push(reading)
+  }
+
+  for tail, history in readings {
+    if find_drop(history) is some((earlier, later)) {
+      message = "{tail}'s hours go down from {earlier.describe()} to {later.describe()}"
+      fail BadRecords { source: :results, message }
+    }
   }
 
   inspections
+}
+
+// An aircraft's hours on a date, as one line of the results gives them.
+data Reading { date: Date, hours: Hours, line: Size }
+
+fn Reading.describe(self) -> Text { "{@hours} on {@date} (line {@line})" }
+
+// Finds two of an aircraft's readings, of which the later has fewer hours.
+fn find_drop(history: [Reading]) -> (Reading, Reading)? {
+  claim if result is some((earlier, later)) {
+    history.has(earlier)
+      and history.has(later)
+      and earlier.date < later.date
+      and later.hours < earlier.hours
+  }
+
+  claim if result is none {
+    every earlier in history {
+      every later in history {
+        if earlier.date < later.date { earlier.hours <= later.hours }
+      }
+    }
+  }
+
+  // One date's readings are sorted by their hours, so any drop is from one date to a later one.
+  sorted = history.sorted_by(reading => (reading.date, reading.hours))
+  for at in 1..sorted.size {
+    invariant every j in 0..min(at, sorted.size) {
+      every i in 0..j { sorted[i].hours <= sorted[j].hours }
+    }
+
+    if sorted[at].hours < sorted[at - 1].hours { return (sorted[at - 1], sorted[at]) }
+  }
+
+  none
 }
 
 // A row of a file, with where it came from.

@@ -24,3 +24,23 @@ test "$(grep -c '^N[0-9]' out)" = 6250
 echo 'N7,2026-06-01,10005,finding' >> results.csv
 plan
 test "$(grep '^N[0-9]' out | cut -d' ' -f1 | sort -u | wc -l)" -eq 50000
+
+expect_refusal() {
+  status=0
+  plan 2> error || status=$?
+  test $status = 1
+  test ! -s out
+  grep -qF "$1" error
+}
+
+echo 'N50000,2026-01-01,9999,clean' >> results.csv
+expect_refusal "10000.00 on 2025-09-21 (line 500001) to 9999.00 on 2026-01-01 (line 500004)"
+
+# One aircraft has all of the results, newest first. Comparing every pair would take far too long.
+awk 'BEGIN {
+  print "tail,date,hours,result"
+  for (n = 499999; n >= 0; n--) printf "N1,%d-01-01,%.2f,clean\n", 1975 + int(n / 10000), n / 100
+}' > results.csv
+plan
+echo 'N1,2025-01-01,4999.98,clean' >> results.csv
+expect_refusal "4999.99 on 2024-01-01 (line 2) to 4999.98 on 2025-01-01 (line 500002)"
