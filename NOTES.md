@@ -1,13 +1,7 @@
 # Notes
 
 ## Open questions
-The spec leaves these open. Where one reading inspects more, the planner takes it.
-
-- **Is an aircraft that's already been inspected clean scheduled again while an escalation is open?** Yes, since the spec says every aircraft, until the whole fleet is clean. The plan shows which ones the escalation still waits for.
-- **Does a second finding start the escalation over?** Yes. Only clean inspections after the latest finding count.
-- **Does a clean inspection on the day of a finding count?** No. Results have no time of day, so it may have come first.
-- **What if several aircraft tie for the most hours?** All of them are sampled, even if that's more than the required size, and even if they tie at zero.
-- **How long is an interval?** The planner doesn't know. It plans the one that starts on the planning date, and prints no due date. So a finding reaches the schedule at the next run: run it again as soon as there's one.
+None.
 
 ## Rules that must always hold
 1. The aircraft with the most hours since its last inspection is always in the sample.
@@ -19,7 +13,12 @@ The spec leaves these open. Where one reading inspects more, the planner takes i
 
 ## Other rules
 - An aircraft that's never been inspected counts all of its hours. An inspection with a finding resets the count, as a clean one does.
+- If several aircraft tie for the most hours, all of them are sampled, even if that's more than the required size, and even if they tie at zero.
 - The rest of the sample goes by hours since inspection. A tie there goes by tail number, in alphabetical order.
+- The planner doesn't know how long an interval is. It plans the one that starts on the planning date, and prints no due date. So a finding reaches the schedule at the next run: run it again as soon as there's one.
+- While an escalation is open, an aircraft that's already been inspected clean is scheduled again. The plan shows which ones the escalation still waits for.
+- A second finding starts the escalation over. Only clean inspections after the latest finding count.
+- A clean inspection on the day of a finding doesn't count. Results have no time of day, so it may have come first.
 - The aircraft that had the finding needs a later clean inspection, like any other.
 - An escalation closes on the first day when every aircraft then in the fleet has been inspected clean. An aircraft is in the fleet on the day that it joins, and not on the day that it leaves. A finding still counts after its aircraft has left.
 - The plan names only the findings of the latest day that had any.

@@ -2,7 +2,7 @@
 
 Plans a fleet sampling inspection. From the fleet list, flight hours and past results, it prints which aircraft must be inspected in the coming interval and why, the required sample size, and any escalation that's still open.
 
-It samples the aircraft with the most hours since their last inspection. After a finding, it schedules every aircraft until the whole fleet has been inspected clean. [NOTES.md](NOTES.md) has the finer rules and the open questions.
+It samples the aircraft with the most hours since their last inspection. After a finding, it schedules every aircraft until the whole fleet has been inspected clean. [NOTES.md](NOTES.md) has the finer rules.
 
 ## Running it
 Building needs cargo 1.85 or later, and no crates. Keep the folder out/fleetplan.foreign beside the program.
