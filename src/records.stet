@@ -22,14 +22,50 @@ Aircraft is csv.Csv
 FlightHours is csv.Csv
 Inspection is csv.Csv
 
-// What's known on the planning date. Nothing in it is dated later.
+// What's known on the planning date. The Rust relies on these claims, and doesn't check them again.
 pub type Records {
   pub readonly date: Date,
   pub readonly aircraft: Map<Tail, Aircraft>,
   pub readonly hours: Map<Tail, Hours>,
   pub readonly inspections: List<Inspection>,
 }
+  claim is_sound_fleet(@aircraft, @date)
+  claim hours_match_fleet(@hours, @aircraft)
+  claim every done in @inspections { is_sound_result(done, @date, @aircraft, @hours) }
   claim hours_never_go_down(@inspections)
+
+// The fleet isn't empty, and each aircraft is under its own tail number, with dates that can be
+// true.
+spec fn is_sound_fleet(listed: Map<Tail, Aircraft>, today: Date) -> Bool {
+  (any _, aircraft in listed { aircraft.left is none }) and every tail, aircraft in listed {
+    aircraft.tail == tail and has_sound_dates(aircraft, today)
+  }
+}
+
+spec fn has_sound_dates(aircraft: Aircraft, today: Date) -> Bool {
+  (if aircraft.joined is some(joined) { joined <= today })
+    and (if aircraft.left is some(left) { left <= today })
+    and (if aircraft.joined is some(joined) and aircraft.left is some(left) { joined <= left })
+}
+
+// Every aircraft in the fleet has hours, and only listed aircraft do.
+spec fn hours_match_fleet(hours: Map<Tail, Hours>, listed: Map<Tail, Aircraft>) -> Bool {
+  (every tail, _ in hours { listed.has(tail) }) and every tail, aircraft in listed {
+    if aircraft.left is none { hours.has(tail) }
+  }
+}
+
+// The result is for a listed aircraft, and neither its date nor its hours are still to come.
+spec fn is_sound_result(
+  done: Inspection,
+  today: Date,
+  listed: Map<Tail, Aircraft>,
+  hours: Map<Tail, Hours>,
+) -> Bool {
+  listed.has(done.tail)
+    and done.date <= today
+    and if hours.get(done.tail) is some(flown) { done.hours <= flown }
+}
 
 // No aircraft has a result with fewer hours than one of an earlier date.
 spec fn hours_never_go_down(inspections: [Inspection]) -> Bool {
@@ -72,8 +108,15 @@ pub fn Records.fleet(self) -> Set<Tail> {
 }
 
 fn read_fleet(text: Str, today: Date) -> Map<Tail, Aircraft> {
+  claim if succeeds { is_sound_fleet(result, today) }
+
   var listed = Map<Tail, Aircraft>()
   for row in read_rows<Aircraft>(:fleet, text, optional: ["joined", "left"]) {
+    // The prover can find this by itself, but only after a long search.
+    invariant every tail, aircraft in listed {
+      aircraft.tail == tail and has_sound_dates(aircraft, today)
+    }
+
     tail = upper_case(row.value.tail)
     (joined, left) = (row.value.joined, row.value.left)
     if listed.has(tail) { fail row.error("{tail} is listed twice") }
@@ -94,6 +137,8 @@ fn read_fleet(text: Str, today: Date) -> Map<Tail, Aircraft> {
 }
 
 fn read_hours(text: Str, listed: Map<Tail, Aircraft>) -> Map<Tail, Hours> {
+  claim if succeeds { hours_match_fleet(result, listed) }
+
   var hours = Map<Tail, Hours>()
   for row in read_rows<FlightHours>(:hours, text) {
     tail = row.known_tail(row.value.tail, listed)
@@ -116,6 +161,10 @@ fn read_results(
   listed: Map<Tail, Aircraft>,
   hours: Map<Tail, Hours>,
 ) -> List<Inspection> {
+  claim if succeeds {
+    every done in result { is_sound_result(done, today, listed, hours) }
+  }
+
   claim if succeeds { hours_never_go_down(result) }
 
   var inspections = List<Inspection>(), readings = Map<Tail, List<Reading>>()

@@ -17,7 +17,14 @@ pub type Escalation =
 pub foreign type Sampler
 
 pub port Sampling {
+  // The Rust looks up the hours of each aircraft in the fleet, and subtracts an inspection's.
   Sampler.load(aircraft: [Aircraft], hours: Map<Tail, Hours>, inspections: [Inspection]) -> Sampler
+    proved require every listed in aircraft {
+      if listed.left is none { hours.has(listed.tail) }
+    }
+    proved require every done in inspections {
+      if hours.get(done.tail) is some(flown) { done.hours <= flown }
+    }
 
   // The aircraft has to be in the fleet.
   Sampler.standing(self, tail: Str) readonly -> Standing
