@@ -85,11 +85,51 @@ pub table Source | title: Str {
 pub data BadRecords { source: Source, message: Text }
 
 pub fn Records.read(date: Date, fleet_csv: Str, hours_csv: Str, results_csv: Str) -> Records {
-  aircraft = read_fleet(fleet_csv, date)
-  hours = read_hours(hours_csv, aircraft)
-  inspections = read_results(results_csv, date, aircraft, hours)
+  // A row that was dropped or replaced would leave records that agree, but aren't the files'.
+  claim if succeeds { result.date == date }
+  claim if succeeds {
+    fleet_rows(fleet_csv) returns rows and is_fleet_of(result.aircraft, rows)
+  }
+
+  claim if succeeds {
+    hours_rows(hours_csv) returns rows and are_hours_of(result.hours, rows)
+  }
+
+  claim if succeeds {
+    result_rows(results_csv) returns rows and are_results_of(result.inspections, rows)
+  }
+
+  aircraft = read_fleet(fleet_rows(fleet_csv), date)
+  hours = read_hours(hours_rows(hours_csv), aircraft)
+  inspections = read_results(result_rows(results_csv), date, aircraft, hours)
   Records { date, aircraft, hours, inspections }
 }
+
+// Here and below, each row has an entry of its own, in order. So no two rows share a key of a Map.
+spec fn is_fleet_of(listed: Map<Tail, Aircraft>, rows: [Row<Aircraft>]) -> Bool {
+  listed.size == rows.size and every at, entry in listed.entry_list() {
+    is_capitalized(entry.key, rows[at].value.tail)
+      and entry.value.joined == rows[at].value.joined
+      and entry.value.left == rows[at].value.left
+  }
+}
+
+spec fn are_hours_of(hours: Map<Tail, Hours>, rows: [Row<FlightHours>]) -> Bool {
+  hours.size == rows.size and every at, entry in hours.entry_list() {
+    is_capitalized(entry.key, rows[at].value.tail) and entry.value == rows[at].value.hours
+  }
+}
+
+spec fn are_results_of(inspections: [Inspection], rows: [Row<Inspection>]) -> Bool {
+  inspections.size == rows.size and every at, done in inspections {
+    is_capitalized(done.tail, rows[at].value.tail)
+      and done.date == rows[at].value.date
+      and done.hours == rows[at].value.hours
+      and done.result == rows[at].value.result
+  }
+}
+
+spec fn is_capitalized(tail: Tail, written: Tail) -> Bool { tail == written.upper_ascii() }
 
 // The fleet is the aircraft that are listed and haven't left.
 pub spec fn Records.is_in_fleet(self, tail: Tail) -> Bool {
@@ -107,11 +147,13 @@ pub fn Records.fleet(self) -> Set<Tail> {
   fleet
 }
 
-fn read_fleet(text: Str, today: Date) -> Map<Tail, Aircraft> {
-  claim if succeeds { is_sound_fleet(result, today) }
+fn read_fleet(rows: [Row<Aircraft>], today: Date) -> Map<Tail, Aircraft> {
+  claim if succeeds { is_sound_fleet(result, today) and is_fleet_of(result, rows) }
 
   var listed = Map<Tail, Aircraft>()
-  for row in read_rows<Aircraft>(:fleet, text, optional: ["joined", "left"]) {
+  for at, row in rows {
+    invariant is_fleet_of(listed, rows[..at])
+
     // The prover can find this by itself, but only after a long search.
     invariant every tail, aircraft in listed {
       aircraft.tail == tail and has_sound_dates(aircraft, today)
@@ -136,11 +178,15 @@ fn read_fleet(text: Str, today: Date) -> Map<Tail, Aircraft> {
   listed
 }
 
-fn read_hours(text: Str, listed: Map<Tail, Aircraft>) -> Map<Tail, Hours> {
-  claim if succeeds { hours_match_fleet(result, listed) }
+fn read_hours(rows: [Row<FlightHours>], listed: Map<Tail, Aircraft>) -> Map<Tail, Hours> {
+  claim if succeeds {
+    hours_match_fleet(result, listed) and are_hours_of(result, rows)
+  }
 
   var hours = Map<Tail, Hours>()
-  for row in read_rows<FlightHours>(:hours, text) {
+  for at, row in rows {
+    invariant are_hours_of(hours, rows[..at])
+
     tail = row.known_tail(row.value.tail, listed)
     if hours.has(tail) { fail row.error("{tail} is listed twice") }
     hours[tail] = row.value.hours
@@ -156,7 +202,7 @@ fn read_hours(text: Str, listed: Map<Tail, Aircraft>) -> Map<Tail, Hours> {
 }
 
 fn read_results(
-  text: Str,
+  rows: [Row<Inspection>],
   today: Date,
   listed: Map<Tail, Aircraft>,
   hours: Map<Tail, Hours>,
@@ -165,10 +211,11 @@ fn read_results(
     every done in result { is_sound_result(done, today, listed, hours) }
   }
 
-  claim if succeeds { hours_never_go_down(result) }
+  claim if succeeds { hours_never_go_down(result) and are_results_of(result, rows) }
 
   var inspections = List<Inspection>(), readings = Map<Tail, List<Reading>>()
-  for row in read_rows<Inspection>(:results, text) {
+  for at, row in rows {
+    invariant are_results_of(inspections, rows[..at])
     invariant every done in inspections {
       readings.get(done.tail) is some(history)
         and any reading in history { reading.date == done.date and reading.hours == done.hours }
@@ -249,6 +296,14 @@ fn Row.known_tail(self, written: Tail, listed: Map<Tail, Aircraft>) -> Tail {
 }
 
 fn upper_case(tail: Tail) -> Tail { tail.upper_ascii() }
+
+fn fleet_rows(text: Str) -> List<Row<Aircraft>> {
+  read_rows<Aircraft>(:fleet, text, optional: ["joined", "left"])
+}
+
+fn hours_rows(text: Str) -> List<Row<FlightHours>> { read_rows<FlightHours>(:hours, text) }
+
+fn result_rows(text: Str) -> List<Row<Inspection>> { read_rows<Inspection>(:results, text) }
 
 fn read_rows<T: csv.Csv + Owned>(source: Source, text: Str, optional: [Str] = []) -> List<Row<T>> {
   var reader = csv.named_reader(text, ',') catch e { fail BadRecords { source, message: "{e}" } }

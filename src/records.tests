@@ -77,6 +77,34 @@ test "results with no header aren't taken for a clean history" {
   ) fails BadRecords { source: :results, message: "there's no column named tail" }
 }
 
+test "a header that lacks a column, or has one twice, is refused" {
+  header = each(
+    "tail,hours,result",
+    "tail,date,result",
+    "tail,date,hours",
+    "tail,date,hours,result,result",
+    "tail,date,hours,result, RESULT",
+  )
+
+  expect Records.read(
+    day("2027-01-07"),
+    "tail\nN1",
+    "tail,hours\nN1,100",
+    header,
+  ) fails BadRecords { source: :results, .. }
+}
+
+test "records that only just keep the rules are accepted" {
+  expect refusal(fleet: ["N1,2027-01-07,"]) == "accepted"
+  expect refusal(fleet: ["N1,,", "N2,2026-01-01,2026-01-01"]) == "accepted"
+  expect refusal(hours: ["N1,0"], results: ["N1,2027-01-07,0,clean"]) == "accepted"
+}
+
+test "an aircraft that has left can't have fewer hours than at an inspection either" {
+  expect refusal(["N1,,", "N2,,2026-06-01"], ["N1,100", "N2,4"], ["N2,2026-01-01,5,clean"])
+    == "results: line 2: N2 was inspected at 5.00 hours, but has flown only 4.00"
+}
+
 // With so few values, results often share an aircraft, a date or their hours.
 type Few = Int where 1 <= it <= 3
 data Drawn { id: Few, month: Few, hours: Few, result: Outcome, is_lower_case: Bool }
