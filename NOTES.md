@@ -12,7 +12,7 @@ None.
 6. No plan is made from results in which an aircraft's hours go down from one date to a later one.
 
 ## Other rules
-- An aircraft that's never been inspected counts all of its hours. An inspection with a finding resets the count, as a clean one does.
+- An aircraft that's never been inspected counts all of its hours. An inspection with a finding resets the count, as a clean one does. If its latest date has several results, the count starts from the most hours.
 - If several aircraft tie for the most hours, all of them are sampled, even if that's more than the required size, and even if they tie at zero.
 - The rest of the sample goes by hours since inspection. A tie there goes by tail number, in alphabetical order.
 - The planner doesn't know how long an interval is. It plans the one that starts on the planning date, and prints no due date. So a finding reaches the schedule at the next run: run it again as soon as there's one.

@@ -4,6 +4,7 @@ import time { Date }
 import ./clearance
 import ./records { Hours, Records, Tail }
 import ./sampler { Escalation, Sampler, Standing }
+import ./standings
 
 pub type Percent = Decimal(2) where 0 <= it <= 100
 
@@ -33,6 +34,7 @@ pub type Plan {
 
 // The rule that one of the sampler's answers broke.
 pub table WrongAnswer | message: Str {
+  wrong_standing      | "its last inspections, or the hours since, don't match the records"
   too_small           | "its sample is smaller than the required size"
   misses_highest_time | "its sample leaves out an aircraft with the most hours"
   misses_escalation   | "its sample leaves out an aircraft during an escalation"
@@ -54,6 +56,22 @@ pub fn Plan.make(week: Records, percent: Percent) -> Plan {
     every tail: Tail { result.fleet.has(tail) == week.is_in_fleet(tail) }
   }
 
+  claim if succeeds {
+    every tail, standing in result.fleet { standings.is_true(week, tail, standing) }
+  }
+
+  // By the records, whatever the sampler says, an aircraft is only left out if one that has flown
+  // longer since its last inspection is in the sample.
+  claim if succeeds {
+    every tail: Tail {
+      if week.is_in_fleet(tail) and not result.sample.has(tail) {
+        any chosen in result.sample {
+          standings.hours_since(week, chosen) > standings.hours_since(week, tail)
+        }
+      }
+    }
+  }
+
   // No aircraft is spared while a finding is outstanding, whatever the sampler says.
   claim if succeeds {
     clearance.every_finding_is_cleared(week) or every tail: Tail {
@@ -65,6 +83,12 @@ pub fn Plan.make(week: Records, percent: Percent) -> Plan {
   tails = week.fleet()
   var fleet = Map<Tail, Standing>()
   for tail in tails { fleet[tail] = state.standing(tail) }
+  if not standings.are_confirmed(week, fleet) { fail WrongAnswer.wrong_standing }
+  prove every tail, standing in fleet {
+    standing.hours_since.units == standings.hours_since(week, tail)
+  } by {
+    standings.counts_hours_since(week, tail, standing)
+  }
 
   size = required_size(percent, fleet.size)
   sample = state.sample(tails, size)

@@ -28,6 +28,25 @@ test "a sample without the highest-time aircraft is refused" {
   expect Plan.make(three_aircraft(), 50) fails WrongAnswer.misses_highest_time
 }
 
+test "a miscount that would leave out the highest-time aircraft is refused" {
+  Sampling.standing.answer_next(Standing { last_inspected: none, hours_since: 10 })
+  Sampling.standing.answer_next(Standing { last_inspected: none, hours_since: 3 })
+  Sampling.standing.answer_next(Standing { last_inspected: none, hours_since: 20 })
+  expect Plan.make(three_aircraft(), 25) fails WrongAnswer.wrong_standing
+}
+
+test "only the standing from the most hours of the latest date is accepted" {
+  week = three_aircraft(["N1,2026-02-01,4,clean", "N1,2026-02-01,6,clean", "N1,2026-01-01,2,clean"])
+  last_inspected = each<Date?>(none, day("2026-01-01"), day("2026-02-01"), day("2026-02-02"))
+  hours_since = each<Hours>(0, 3.99, 4, 4.01, 6, 8, 10)
+  Sampling.standing.answer_next(Standing { last_inspected, hours_since })
+  if last_inspected == day("2026-02-01") and hours_since == 4 {
+    expect Plan.make(week, 25).sample == ["N2"]
+  } else {
+    expect Plan.make(week, 25) fails WrongAnswer.wrong_standing
+  }
+}
+
 test "a sample that spares an aircraft during an escalation is refused" {
   Sampling.sample.answer_next(["N2", "N3"])
   expect Plan.make(
