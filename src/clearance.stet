@@ -16,7 +16,7 @@ pub spec fn every_finding_is_cleared(week: Records) -> Bool {
 }
 
 // The fleet had aircraft on `day`, and each had had a clean inspection on a day after `found_on`.
-spec fn was_inspected_clean(week: Records, found_on: Date, day: Date) -> Bool {
+pub spec fn was_inspected_clean(week: Records, found_on: Date, day: Date) -> Bool {
   (any _, aircraft in week.aircraft { is_member(aircraft, day) })
     and every tail, aircraft in week.aircraft {
       if is_member(aircraft, day) {
@@ -46,10 +46,16 @@ pub fn is_confirmed(week: Records, escalation: Escalation) -> Bool {
 }
 
 fn is_fleet_clean(week: Records, found_on: Date, day: Date) -> Bool {
-  claim if result { was_inspected_clean(week, found_on, day) }
+  claim result == was_inspected_clean(week, found_on, day)
 
   var clean = Set<Tail>()
-  for done in week.inspections {
+  for at, done in week.inspections {
+    invariant every tail: Tail {
+      clean.has(tail) == any seen in week.inspections[..at] {
+        seen.tail == tail and seen.result == :clean and found_on < seen.date <= day
+      }
+    }
+
     if done.result == :clean and found_on < done.date <= day { clean.add(done.tail) }
   }
 

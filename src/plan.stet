@@ -2,6 +2,7 @@
 // claims here say that no Plan can skip the checks.
 import time { Date }
 import ./clearance
+import ./findings
 import ./records { Hours, Records, Tail }
 import ./sampler { Escalation, Sampler, Standing }
 import ./standings
@@ -39,6 +40,8 @@ pub table WrongAnswer | message: Str {
   misses_highest_time | "its sample leaves out an aircraft with the most hours"
   misses_escalation   | "its sample leaves out an aircraft during an escalation"
   misses_finding      | "it reports no open escalation, but the records don't bear that out"
+  wrong_finding       | "the finding that it names isn't the latest one on record"
+  wrong_awaited       | "the aircraft that it awaits don't match the records"
 }
 
 // The percentage of the fleet, rounded up.
@@ -79,6 +82,8 @@ pub fn Plan.make(week: Records, percent: Percent) -> Plan {
     }
   }
 
+  claim if succeeds { is_true_escalation(week, result.escalation) }
+
   state = Sampler.of(week)
   tails = week.fleet()
   var fleet = Map<Tail, Standing>()
@@ -96,13 +101,42 @@ pub fn Plan.make(week: Records, percent: Percent) -> Plan {
   if not has_highest_time(sample, fleet) { fail WrongAnswer.misses_highest_time }
 
   escalation = state.escalation()
-  if escalation is :open(_, _) {
-    if not Set.of(sample).has_all(tails) { fail WrongAnswer.misses_escalation }
-  } else if not clearance.is_confirmed(week, escalation) {
-    fail WrongAnswer.misses_finding
+  check_escalation(week, escalation)
+  if escalation is :open(_, _) and not Set.of(sample).has_all(tails) {
+    fail WrongAnswer.misses_escalation
   }
 
   Plan { date: week.date, percent, fleet, escalation, sample }
+}
+
+// The records bear out each thing that the escalation says.
+spec fn is_true_escalation(week: Records, escalation: Escalation) -> Bool {
+  match escalation {
+    :no_findings => every done in week.inspections { done.result == :clean }
+    :open(finding, awaiting) =>
+      findings.is_latest(week, finding) and findings.awaits(week, finding.date, awaiting)
+    :closed(finding, day) => findings.is_latest(week, finding)
+      and day <= week.date
+      and clearance.was_inspected_clean(week, finding.date, day)
+  }
+}
+
+fn check_escalation(week: Records, escalation: Escalation) {
+  claim succeeds == is_true_escalation(week, escalation)
+  claim if succeeds {
+    escalation is :open(_, _) or clearance.every_finding_is_cleared(week)
+  }
+
+  if escalation is :open(finding, awaiting) {
+    if not findings.confirms_finding(week, finding) { fail WrongAnswer.wrong_finding }
+    if not findings.confirms_awaiting(week, finding.date, awaiting) {
+      fail WrongAnswer.wrong_awaited
+    }
+  } else if not clearance.is_confirmed(week, escalation) {
+    fail WrongAnswer.misses_finding
+  } else if escalation is :closed(finding, _) and not findings.confirms_finding(week, finding) {
+    fail WrongAnswer.wrong_finding
+  }
 }
 
 // The most hours that any aircraft has flown since its last inspection, or none for no aircraft.

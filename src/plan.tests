@@ -82,3 +82,54 @@ test "an escalation that's closed too early, in the future or for an older findi
   Sampling.escalation.answer_next(:closed(finding, day(cleared_on)))
   expect Plan.make(cleared_on_march_9(), 50) fails WrongAnswer.misses_finding
 }
+
+// N1 and N2 had findings on March 1, and only N3 has been inspected clean on a later day.
+const awaiting_two: [Str] = [
+  "N3,2026-02-01,0,finding",
+  "N1,2026-03-01,0,finding",
+  "N1,2026-03-01,0,clean",
+  "N2,2026-03-01,0,finding",
+  "N3,2026-03-02,0,clean",
+]
+
+fn finding_of(date: Str, tails: Str) -> Finding {
+  Finding { date: day(date), tails: tails.words().map(tail => Tail(tail)) }
+}
+
+test "an open escalation names each finding of the latest day, and awaits who isn't yet clean" {
+  expect Plan.make(three_aircraft(awaiting_two), 50).escalation
+    == :open(finding_of("2026-03-01", "N1 N2"), Set.of(["N1", "N2"]))
+}
+
+fn each_wrong_finding() -> Finding {
+  each(
+    finding_of("2026-02-01", "N3"),
+    finding_of("2026-03-02", "N1 N2"),
+    finding_of("2026-03-02", ""),
+    finding_of("2026-03-01", "N1"),
+    finding_of("2026-03-01", "N1 N2 N3"),
+    finding_of("2026-03-01", "N1 N2 N2"),
+  )
+}
+
+test "an open escalation that names the wrong finding is refused" {
+  Sampling.escalation.answer_next(:open(each_wrong_finding(), Set.of(["N1", "N2"])))
+  expect Plan.make(three_aircraft(awaiting_two), 50) fails WrongAnswer.wrong_finding
+}
+
+test "a closed escalation that names the wrong finding is refused" {
+  finding = each(finding_of("2026-03-01", "N2"), finding_of("2026-03-01", ""))
+  Sampling.escalation.answer_next(:closed(finding, day("2026-03-09")))
+  expect Plan.make(cleared_on_march_9(), 50) fails WrongAnswer.wrong_finding
+}
+
+test "an escalation that awaits the wrong aircraft is refused" {
+  awaiting = each<List<Tail>>([], ["N2"], ["N1", "N3"], ["N1", "N2", "N3"], ["N1", "N2", "N9"])
+  Sampling.escalation.answer_next(:open(finding_of("2026-03-01", "N1 N2"), Set.of(awaiting)))
+  expect Plan.make(three_aircraft(awaiting_two), 50) fails WrongAnswer.wrong_awaited
+}
+
+test "an escalation that's left open with no aircraft to await is refused" {
+  Sampling.escalation.answer_next(:open(finding_of("2026-03-01", "N1"), Set()))
+  expect Plan.make(cleared_on_march_9(), 50) fails WrongAnswer.wrong_awaited
+}

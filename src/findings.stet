@@ -1,0 +1,73 @@
+// Checks against the records themselves which finding an escalation names, and which aircraft it
+// awaits. clearance.stet checks that one may close.
+import time { Date }
+import ./records { Inspection, Records, Tail }
+import ./sampler { Finding }
+
+// No finding is later, and it names each aircraft that had one that day, once, and no other.
+pub spec fn is_latest(week: Records, finding: Finding) -> Bool {
+  is_newest = every done in week.inspections {
+    if done.result == :finding { done.date <= finding.date }
+  }
+
+  names_all = every tail: Tail {
+    finding.tails.has(tail) == had_finding(week.inspections, tail, finding.date)
+  }
+
+  is_newest and names_all and finding.tails.size > 0 and finding.tails.all_distinct(tail => tail)
+}
+
+spec fn had_finding(results: [Inspection], tail: Tail, day: Date) -> Bool {
+  any done in results {
+    done.tail == tail and done.result == :finding and done.date == day
+  }
+}
+
+// It awaits just the aircraft in the fleet that have had no clean inspection since the day of the
+// finding. If there were none, it should have closed.
+pub spec fn awaits(week: Records, found_on: Date, awaiting: Set<Tail>) -> Bool {
+  awaiting.size > 0 and every tail: Tail {
+    awaiting.has(tail)
+      == (week.is_in_fleet(tail) and not is_clean_since(week.inspections, tail, found_on))
+  }
+}
+
+spec fn is_clean_since(results: [Inspection], tail: Tail, found_on: Date) -> Bool {
+  any done in results {
+    done.tail == tail and done.result == :clean and found_on < done.date
+  }
+}
+
+pub fn confirms_finding(week: Records, finding: Finding) -> Bool {
+  claim result == is_latest(week, finding)
+
+  var found = Set<Tail>()
+  for at, done in week.inspections {
+    invariant every tail: Tail {
+      found.has(tail) == had_finding(week.inspections[..at], tail, finding.date)
+    }
+
+    if done.result == :clean { continue }
+    if done.date > finding.date { return false }
+    if done.date == finding.date { found.add(done.tail) }
+  }
+
+  named = Set.of(finding.tails)
+  named == found and named.size == finding.tails.size and not named.is_empty()
+}
+
+pub fn confirms_awaiting(week: Records, found_on: Date, awaiting: Set<Tail>) -> Bool {
+  claim result == awaits(week, found_on, awaiting)
+
+  var outstanding = week.fleet()
+  for at, done in week.inspections {
+    invariant every tail: Tail {
+      outstanding.has(tail)
+        == (week.is_in_fleet(tail) and not is_clean_since(week.inspections[..at], tail, found_on))
+    }
+
+    if done.result == :clean and done.date > found_on { outstanding.swap_remove(done.tail) }
+  }
+
+  awaiting == outstanding and not awaiting.is_empty()
+}
