@@ -25,7 +25,7 @@ Options is cli.Cli {
   date as "--date DATE"
 }
 
-data Failure { exit_code: u8, message: Text }
+data Failure { exit_code: u8, message: Text } where exit_code != 0
 
 // This goes by the local calendar, as the results do. In UTC, today's could be in the future.
 fn today() -> Date {
@@ -38,6 +38,24 @@ fn read(file: cli.File) -> Text {
 }
 
 fn run(options: Options) {
+  // Nothing is printed but the report of a checked plan, made from these files and options.
+  claim never uses Stdout except [io.write_stdout]
+  claim io.write_stdout.calls.size <= 1
+  claim if succeeds { io.write_stdout returned _ }
+  claim before io.write_stdout(printed) {
+    any Plan.make(week, percent) returned checked {
+      printed == report.text(checked).bytes
+        and percent == options.percent
+        and any Records.read(date, fleet, hours, results) returned loaded {
+          identical(loaded, week)
+            and (options.date == date or options.date is none and today returned date)
+            and read(options.fleet) returned fleet
+            and read(options.hours) returned hours
+            and read(options.results) returned results
+        }
+    }
+  }
+
   date = options.date else today()
   (fleet, hours, results) = (read(options.fleet), read(options.hours), read(options.results))
   week = Records.read(date, fleet, hours, results) catch e {
@@ -54,6 +72,12 @@ fn run(options: Options) {
 }
 
 fn main() -> u8 {
+  // Apart from the help, only `run` prints, and exit code 0 means that it printed a whole plan.
+  claim never uses Stdout except [run, cli.read, cli.report]
+  claim run.calls.size <= 1
+  claim before run(given) { cli.read<Options> returned given }
+  claim if result == 0 { run returned _ or cli.read<Options> failed _ }
+
   options = cli.read<Options>("fleetplan") catch e { return cli.report(e) }
   run(options) catch failure {
     return io.report(failure.exit_code, "fleetplan: {system.unquoted_line(failure.message)}")

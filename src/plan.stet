@@ -141,6 +141,12 @@ fn check_escalation(week: Records, escalation: Escalation) {
 
 // The most hours that any aircraft has flown since its last inspection, or none for no aircraft.
 pub fn most_hours(fleet: Map<Tail, Standing>) -> Hours? {
+  claim (result is none) == fleet.is_empty()
+  claim if result is some(most) {
+    (every _, standing in fleet { standing.hours_since <= most })
+      and any _, standing in fleet { standing.hours_since == most }
+  }
+
   fleet.map((_, standing) => standing.hours_since).max()
 }
 

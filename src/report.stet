@@ -5,6 +5,8 @@ import ./records { Tail }
 import ./sampler { Finding }
 
 pub fn text(week: Plan) -> Text {
+  claim result.ends_with("\nInspect {week.sample.size} aircraft:\n{schedule(week)}")
+
   lines: List<Text> = [
     "Inspection plan for the interval starting {week.date}",
     "",
@@ -43,19 +45,55 @@ fn describe(finding: Finding) -> Text {
 }
 
 fn schedule(week: Plan) -> Text {
+  claim result == unicode.format_table(schedule_rows(week), [:left, :right])
+
+  unicode.format_table(schedule_rows(week), [:left, :right])
+}
+
+// Below its heading, the table is the sample, in order.
+fn schedule_rows(week: Plan) -> List<List<Text>> {
+  claim result.size == week.sample.size + 1
+  claim every at, tail in week.sample { is_row_of(week, tail, result[at + 1]) }
+
+  // No aircraft is printed twice.
+  claim result[1..].all_distinct(row => row.first())
+
   most = plan.most_hours(week.fleet) else panic("a fleet is never empty")
   var rows: List<List<Text>> = [["Tail", "Hours since", "Last inspected", "Why"]]
-  for tail in week.sample {
+  for at, tail in week.sample {
+    invariant rows.size == at + 1
+      and every i in 0..at { is_row_of(week, week.sample[i], rows[i + 1]) }
+
     standing = week.fleet.get(tail) else panic("a sample has only aircraft in the fleet")
     last: Text = if standing.last_inspected is some(date) { "{date}" } else { "never" }
     why = reason(week, tail, has_most: standing.hours_since == most)
     rows.push([tail, "{standing.hours_since}", last, why])
   }
 
-  unicode.format_table(rows, [:left, :right])
+  rows
+}
+
+spec fn is_row_of(week: Plan, tail: Tail, row: [Text]) -> Bool {
+  standing = week.fleet.get(tail) else return false
+  has_most = every _, other in week.fleet { other.hours_since <= standing.hours_since }
+  row.size == 4
+    and row[0] == tail
+    and row[1] == "{standing.hours_since}"
+    and (if standing.last_inspected is some(date) { row[2] == "{date}" } else { row[2] == "never" })
+    and is_true_reason(week, tail, has_most, row[3])
+}
+
+// A reason mentions the most hours, an escalation or a wait for this aircraft just if that's so.
+spec fn is_true_reason(week: Plan, tail: Tail, has_most: Bool, why: Text) -> Bool {
+  is_awaited = week.escalation is :open(_, awaiting) and awaiting.has(tail)
+  (why.starts_with("most hours") or why.ends_with("most hours")) == has_most
+    and why.starts_with("escalation") == (week.escalation is :open(_, _))
+    and why.starts_with("escalation: not yet inspected clean") == is_awaited
 }
 
 fn reason(week: Plan, tail: Tail, has_most: Bool) -> Text {
+  claim is_true_reason(week, tail, has_most, result)
+
   :open(_, awaiting) = week.escalation else {
     return if has_most {
       "most hours since inspection"
@@ -65,5 +103,7 @@ fn reason(week: Plan, tail: Tail, has_most: Bool) -> Text {
   }
 
   progress = if awaiting.has(tail) { "not yet inspected clean" } else { "clean, but others aren't" }
-  if has_most { "escalation: {progress}; most hours" } else { "escalation: {progress}" }
+  why: Text = if has_most { "escalation: {progress}; most hours" } else { "escalation: {progress}" }
+  prove why["escalation: ".size] == progress[0]  // This letter tells the two kinds apart.
+  why
 }
