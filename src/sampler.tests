@@ -1,4 +1,5 @@
 // These tests call the real Rust.
+import runtime
 import sim
 import tasks
 import ./helpers { day, records_of }
@@ -46,6 +47,21 @@ test "the guard stops a sample with an aircraft that isn't in the fleet" {
   expect tasks.isolated(
     () => Sampler.of(week).sample(Set.of<Tail>(["N2"]), 1)
   ) fails tasks.StopReport { .. }
+}
+
+// The real Rust can't repeat a tail number, so this stands in for a bug in it.
+fn guarded_sample(answer: List<Tail>) -> List<Tail> {
+  week = records_of(["N1,,", "N2,,"], ["N1,5", "N2,3"], [])
+  Sampling.sample.answer_next(answer)
+  tasks.isolated(() => Sampler.of(week).sample(week.fleet(), 2))
+}
+
+test "the guard stops a sample that has a tail number twice" {
+  sim.allow_panics(1)
+  expect guarded_sample(["N1", "N2"]) == ["N1", "N2"]
+  repeated = each<List<Tail>>(["N1", "N1"], ["N1", "N2", "N1"])
+  expect guarded_sample(repeated) fails tasks.StopReport { .. }
+  expect runtime.last_stop()?.file == "src/sampler.stet"
 }
 
 test "a finding puts the whole fleet in the sample, even an aircraft that's since been clean" {
