@@ -36,13 +36,33 @@ Each file is CSV with a header row. Dates are written as 2027-01-07. Hours and t
 The exit code is 0 for a plan, with or without an escalation, 1 for bad records, 2 for a bad option or a file that can't be read, and 3 if the output was lost. 4 and 101 mean a fault in the program, such as a wrong answer from the Rust.
 
 ## What's proved
-The sampling state is in Rust (src/sampler.rs), where nothing is proved. So these rules are **checked on every run**, and it's proved that no plan is made unless they hold:
+### The records
+It's **proved** that a plan is only made from records that hold every row of the three files, unchanged but for the case of tail numbers, and in which:
+
+- The fleet isn't empty, no date is after the planning date, and no aircraft left before it joined.
+- No tail number is twice in the fleet list or the hours, and each one with hours or a result is in the fleet list.
+- Every aircraft in the fleet has hours, and no aircraft's are fewer than it had at an inspection.
+- No aircraft's hours go down from one date to a later one.
+
+The proof starts from rows. Reading the files, turning them into rows and refusing a damaged row or header are **only tested**, by examples. So is the wording of a refusal, though generated rows test that hours which go down are blamed on two rows that clash. That good records are accepted is tested by examples and on generated histories.
+
+### The plan
+The sampling state is in Rust (src/sampler.rs), where nothing is proved. So these rules are **checked on every run**, against the records and not by the Rust's word, and it's proved that no plan is made unless they hold:
 
 - No tail number is in the sample twice, and each is in the fleet.
 - The sample is at least the required percentage of the fleet.
-- The sample has every aircraft with the most hours since inspection, going by the hours that the Rust reports.
-- Every aircraft is scheduled, unless each finding on record was followed by a day by which the whole fleet had been inspected clean. This goes by the records, and not by the Rust's word.
+- Each aircraft's last inspection, and its hours since, are right.
+- The sample has every aircraft with the most hours since inspection.
+- Every aircraft is scheduled, unless each finding on record was followed by a day by which the whole fleet had been inspected clean.
+- The plan names the latest day with a finding, and just the aircraft that had one that day.
+- An open escalation awaits just the aircraft in the fleet that have had no clean inspection since that day, and there's at least one.
+- A closed escalation names a day by which the whole fleet had been inspected clean.
 
-It's also proved that the required size is exactly the percentage, rounded up, and that no plan is made from results in which, as they were read, an aircraft's hours go down from one date to a later one.
+It's also **proved** that the required size is exactly the percentage, rounded up.
 
-These are **only tested**: that the Rust's answers pass the checks, its count of hours since inspection, its choice of the rest of the sample, that it closes an escalation as soon as it should, and which aircraft it says are still awaited. All of those are compared with a model, on generated histories. That results whose hours never go down aren't refused for it, and that a refusal names two rows that clash, are tested on generated rows. Reading the files, refusing other bad records and printing the plan are tested by examples.
+These are **only tested**, against models on generated histories: that the Rust's answers pass the checks; that the rest of the sample goes by hours, in order, and is no larger than it has to be; and that an escalation closes on the first day that it can, and isn't reopened by an aircraft that joins later.
+
+### What's printed
+It's **proved** that a run prints nothing to standard output but the help or one checked plan, made from the files, date and percentage that it was given. The plan ends with a count of the sample and a table of it, which has one row for each aircraft, in order, and no others below its heading. Each row has that aircraft's hours since inspection and its last inspection. Its reason mentions the most hours, an escalation or that it's not yet inspected clean just when that's so.
+
+The proof stops at the table's cells, which a library lays out. These are **only tested**: that the tail numbers read back from the printed table, and that the escalation's line is right, both on generated plans; and by examples, the other lines above the table, today's date and the exit codes.
