@@ -225,3 +225,26 @@ test "records that are unusual, but whose hours never go down, get a plan" with 
     percent: 100,
   )
 }
+
+test "an aircraft that joins with a finding outstanding keeps the escalation open" with scenarios {
+  stdout = """
+    Inspection plan for the interval starting 2027-01-07
+
+    Fleet: 3 aircraft
+    Required sample: 3 (the whole fleet; normally 1, which is 25% of the fleet, rounded up)
+    Escalation: OPEN (latest finding on 2026-03-01, on N3; 1 aircraft not yet inspected clean)
+
+    Inspect 3 aircraft:
+    Tail  Hours since  Last inspected  Why
+    N1        1000.00  2026-03-05      escalation: clean, but others aren't; most hours
+    N2         500.00  2026-03-05      escalation: clean, but others aren't
+    N3         100.00  2026-03-01      escalation: not yet inspected clean
+
+    """
+
+  expect_run(
+    ["N3,2026-03-01,6900,finding", "N1,2026-03-05,8000,clean", "N2,2026-03-05,7500,clean"],
+    CommandResult { stdout },
+    fleet: ["N1,,", "N2,,", "N3,2026-04-01,"],
+  )
+}
