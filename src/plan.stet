@@ -82,6 +82,17 @@ pub fn Plan.make(week: Records, percent: Percent) -> Plan {
     }
   }
 
+  // Whenever an aircraft joined, its own finding keeps an escalation open until it's found clean.
+  claim if succeeds {
+    result.escalation is :open(_, _) or every found in week.inspections {
+      if found.result == :finding and week.is_in_fleet(found.tail) {
+        any done in week.inspections {
+          done.tail == found.tail and done.result == :clean and found.date < done.date
+        }
+      }
+    }
+  }
+
   claim if succeeds { is_true_escalation(week, result.escalation) }
 
   state = Sampler.of(week)
