@@ -1,7 +1,7 @@
 # Notes
 
 ## Open questions
-None.
+- **Does a finding from before an aircraft joined hold the whole fleet's escalation open?** Yes, until that aircraft has a later clean inspection, since the spec says any finding. So an earlier operator's finding needs its clean follow-up in the results too. The alternative is to schedule just that aircraft.
 
 ## Rules that must always hold
 1. The aircraft with the most hours since its last inspection is always in the sample.
@@ -19,8 +19,8 @@ None.
 - While an escalation is open, an aircraft that's already been inspected clean is scheduled again. The plan shows which ones the escalation still waits for.
 - A second finding starts the escalation over. Only clean inspections after the latest finding count.
 - A clean inspection on the day of a finding doesn't count. Results have no time of day, so it may have come first.
-- The aircraft that had the finding needs a later clean inspection, like any other.
-- An escalation closes on the first day when every aircraft then in the fleet has been inspected clean. An aircraft is in the fleet on the day that it joins, and not on the day that it leaves. A finding still counts after its aircraft has left.
+- The aircraft that had the finding needs a later clean inspection, like any other. That holds even for a finding from before it joined: no escalation closes until it's had one, or has left.
+- Given that, an escalation closes on the first day when every aircraft then in the fleet has been inspected clean. An aircraft is in the fleet on the day that it joins, and not on the day that it leaves. A finding still counts after its aircraft has left.
 - The plan names only the findings of the latest day that had any.
 - Tail numbers are printable ASCII. Their case, the case of column names, and spaces around a cell are ignored, and so are extra columns.
 - Records are refused if:

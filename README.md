@@ -54,13 +54,14 @@ The sampling state is in Rust (src/sampler.rs), where nothing is proved. So thes
 - Each aircraft's last inspection, and its hours since, are right.
 - The sample has every aircraft with the most hours since inspection.
 - Every aircraft is scheduled, unless each finding on record was followed by a day by which the whole fleet had been inspected clean.
+- An escalation is open while any aircraft in the fleet has a finding and no later clean inspection, even a finding from before it joined.
 - The plan names the latest day with a finding, and just the aircraft that had one that day.
 - An open escalation awaits just the aircraft in the fleet that have had no clean inspection since that day, and there's at least one.
 - A closed escalation names a day by which the whole fleet had been inspected clean.
 
 It's also **proved** that the required size is exactly the percentage, rounded up.
 
-These are **only tested**, against models on generated histories: that the Rust's answers pass the checks; that the rest of the sample goes by hours, in order, and is no larger than it has to be; and that an escalation closes on the first day that it can, and isn't reopened by an aircraft that joins later.
+These are **only tested**, against models on generated histories: that the Rust's answers pass the checks; that the rest of the sample goes by hours, in order, and is no larger than it has to be; and that an escalation closes on the first day that it can, and isn't reopened by an aircraft that joins later with no finding outstanding.
 
 ### What's printed
 It's **proved** that a run prints nothing to standard output but the help or one checked plan, made from the files, date and percentage that it was given. The plan ends with a count of the sample and a table of it, which has one row for each aircraft, in order, and no others below its heading. Each row has that aircraft's hours since inspection and its last inspection. Its reason mentions the most hours, an escalation or that it's not yet inspected clean just when that's so.

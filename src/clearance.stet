@@ -32,6 +32,19 @@ spec fn is_member(aircraft: Aircraft, day: Date) -> Bool {
     and not (aircraft.left is some(left) and left <= day)
 }
 
+// By `day`, each aircraft with a finding had had a later clean inspection, or had left. Unlike the
+// rule above, this covers one that had yet to join.
+pub spec fn were_reinspected(week: Records, day: Date) -> Bool {
+  every found in week.inspections {
+    if found.result == :finding {
+      (week.aircraft.get(found.tail)?.left is some(left) and left <= day)
+        or any done in week.inspections {
+          done.tail == found.tail and done.result == :clean and found.date < done.date <= day
+        }
+    }
+  }
+}
+
 // Returns true if the escalation isn't open, and the records bear that out.
 pub fn is_confirmed(week: Records, escalation: Escalation) -> Bool {
   claim if result { every_finding_is_cleared(week) }
@@ -42,6 +55,7 @@ pub fn is_confirmed(week: Records, escalation: Escalation) -> Bool {
     :closed(finding, day) => day <= week.date
       and week.inspections.all(done => done.result == :clean or done.date <= finding.date)
       and is_fleet_clean(week, finding.date, day)
+      and confirms_reinspections(week, day)
   }
 }
 
@@ -61,6 +75,32 @@ fn is_fleet_clean(week: Records, found_on: Date, day: Date) -> Bool {
 
   week.aircraft.any((_, aircraft) => was_in_fleet(aircraft, day))
     and week.aircraft.all((tail, aircraft) => clean.has(tail) or not was_in_fleet(aircraft, day))
+}
+
+fn confirms_reinspections(week: Records, day: Date) -> Bool {
+  claim result == were_reinspected(week, day)
+
+  var last_clean = Map<Tail, Date>()
+  for at, done in week.inspections {
+    invariant every tail: Tail {
+      every since: Date {
+        (last_clean.get(tail) is some(last) and since < last)
+          == any seen in week.inspections[..at] {
+            seen.tail == tail and seen.result == :clean and since < seen.date <= day
+          }
+      }
+    }
+
+    if done.result == :finding or done.date > day { continue }
+    if last_clean.get(done.tail) is some(last) and done.date <= last { continue }
+    last_clean[done.tail] = done.date
+  }
+
+  week.inspections.all(found => {
+    found.result == :clean
+      or (week.aircraft.get(found.tail)?.left is some(left) and left <= day)
+      or (last_clean.get(found.tail) is some(last) and found.date < last)
+  })
 }
 
 fn was_in_fleet(aircraft: Aircraft, day: Date) -> Bool {

@@ -22,6 +22,10 @@ fn Drawn.is_clean(self, found_on: Day, today: Day) -> Bool {
   @clean_on.any(clean => clean is some(at) and found_on < at <= today)
 }
 
+fn Drawn.has_own_finding(self, today: Day) -> Bool {
+  @found_on is some(at) and not @is_clean(at, today) and today < (@left else last_day + 1)
+}
+
 fn expected_status(fleet: [Drawn]) -> Text {
   found_on =
     fleet.filter_map(drawn => drawn.found_on).max() else return "none open (no findings on record)"
@@ -33,6 +37,7 @@ fn expected_status(fleet: [Drawn]) -> Text {
 
   finding = "latest finding on {cell(found_on)}, on {tails.join(", ")}"
   for today in 0..=last_day {
+    if fleet.any(drawn => drawn.has_own_finding(today)) { continue }
     members = fleet.filter(drawn => (drawn.joined else 0) <= today < (drawn.left else last_day + 1))
     if members.size > 0 and members.all(drawn => drawn.is_clean(found_on, today)) {
       return "none open ({finding}; fleet cleared on {cell(today)})"

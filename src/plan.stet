@@ -129,6 +129,7 @@ spec fn is_true_escalation(week: Records, escalation: Escalation) -> Bool {
     :closed(finding, day) => findings.is_latest(week, finding)
       and day <= week.date
       and clearance.was_inspected_clean(week, finding.date, day)
+      and clearance.were_reinspected(week, day)
   }
 }
 

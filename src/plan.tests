@@ -83,6 +83,17 @@ test "an escalation that's closed too early, in the future or for an older findi
   expect Plan.make(cleared_on_march_9(), 50) fails WrongAnswer.misses_finding
 }
 
+test "an escalation that's closed before the aircraft with the finding joined is refused" {
+  week = records_of(
+    ["N1,,", "N2,2026-04-01,"],
+    ["N1,10", "N2,5"],
+    ["N2,2026-03-01,0,finding", "N1,2026-03-02,0,clean"],
+  )
+
+  Sampling.escalation.answer_next(:closed(finding_of("2026-03-01", "N2"), day("2026-03-02")))
+  expect Plan.make(week, 50) fails WrongAnswer.misses_finding
+}
+
 // N1 and N2 had findings on March 1, and only N3 has been inspected clean on a later day.
 const awaiting_two: [Str] = [
   "N3,2026-02-01,0,finding",

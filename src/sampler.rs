@@ -69,7 +69,7 @@ fn standing(flown: Hours, history: &[&Inspection]) -> Standing {
     }
 }
 
-/// Only the latest finding matters, since whatever clears it clears the earlier ones too.
+/// The fleet only has to be cleared of the latest finding, which clears it of earlier ones too.
 fn escalation(aircraft: &[Aircraft], inspections: &[Inspection]) -> Escalation {
     let Some(finding) = latest_finding(inspections) else {
         return Escalation::NoFindings;
@@ -83,12 +83,18 @@ fn escalation(aircraft: &[Aircraft], inspections: &[Inspection]) -> Escalation {
         }
     }
 
+    let is_clean = |each: &Aircraft, day: TimeDate| {
+        first_clean.get(&*each.tail).is_some_and(|&clean| clean <= day)
+    };
+
     // Each day is judged by the fleet as it was then, so that an aircraft that joins later doesn't
-    // reopen an escalation that has closed.
+    // reopen an escalation that has closed, unless it brings a finding of its own.
+    let suspects = with_own_finding(aircraft, inspections, finding.date);
     let is_fleet_clean = |day: TimeDate| {
         let mut fleet = aircraft.iter().filter(|each| was_in_fleet(each, day)).peekable();
         fleet.peek().is_some()
-            && fleet.all(|each| first_clean.get(&*each.tail).is_some_and(|&clean| clean <= day))
+            && fleet.all(|each| is_clean(each, day))
+            && suspects.iter().all(|each| is_clean(each, day) || had_left(each, day))
     };
 
     // The answer can only change on a day when an aircraft is first found clean, joins or leaves.
@@ -116,7 +122,27 @@ fn latest_finding(inspections: &[Inspection]) -> Option<Finding> {
     Some(Finding { date, tails: tails.into_iter().cloned().collect() })
 }
 
+/// The aircraft that, by `day`, had had a finding and no clean inspection on a later day.
+fn with_own_finding<'a>(
+    aircraft: &'a [Aircraft],
+    inspections: &[Inspection],
+    day: TimeDate,
+) -> Vec<&'a Aircraft> {
+    // On one date, a finding comes after a clean result.
+    let mut latest: BTreeMap<&str, (TimeDate, bool)> = BTreeMap::new();
+    for inspection in inspections.iter().filter(|each| each.date <= day) {
+        let result = (inspection.date, inspection.result == Outcome::Finding);
+        let last = latest.entry(&inspection.tail).or_insert(result);
+        *last = result.max(*last);
+    }
+
+    aircraft.iter().filter(|each| matches!(latest.get(&*each.tail), Some((_, true)))).collect()
+}
+
 fn was_in_fleet(aircraft: &Aircraft, day: TimeDate) -> bool {
-    aircraft.joined.is_none_or(|joined| joined <= day)
-        && aircraft.left.is_none_or(|left| day < left)
+    aircraft.joined.is_none_or(|joined| joined <= day) && !had_left(aircraft, day)
+}
+
+fn had_left(aircraft: &Aircraft, day: TimeDate) -> bool {
+    aircraft.left.is_some_and(|left| left <= day)
 }

@@ -104,6 +104,18 @@ test "an aircraft that joins is waited for, but doesn't reopen an escalation" {
   expect escalation_after(results, ["N2,2026-03-10,"]) == "2026-03-01: cleared on 2026-03-09"
 }
 
+test "an aircraft that joins with an earlier finding is waited for until it's clean or has left" {
+  results = ["N2,2025-01-01,10,finding", "N2,2025-01-01,10,clean", "N1,2026-03-09,60,clean"]
+  joins = ["N2,2026-04-01,"]
+  expect escalation_after(results, joins) == "2026-03-01: awaiting N2"
+  expect escalation_after(results + ["N2,2025-01-02,10,clean"], joins)
+    == "2026-03-01: cleared on 2026-03-09"
+  expect escalation_after(results + ["N2,2026-03-20,10,clean"], joins)
+    == "2026-03-01: cleared on 2026-03-20"
+  expect escalation_after(results, ["N2,2026-04-01,2026-05-01"])
+    == "2026-03-01: cleared on 2026-05-01"
+}
+
 test "an aircraft that leaves is no longer waited for" {
   expect escalation_after(["N1,2026-03-09,60,clean"], ["N2,,2026-04-01"])
     == "2026-03-01: cleared on 2026-04-01"
