@@ -144,3 +144,32 @@ test "results are refused just when two of them clash, and those are named" (row
     if expected.is_empty() { expect answer == "accepted" } else { expect expected.has(answer) }
   }
 }
+
+fn refusal_of_files(fleet: Str, hours: Str, results: Str) -> Text {
+  _ = Records.read(day("2027-01-07"), fleet, hours, results) catch e {
+    return "{e.source.name}: {e.message}"
+  }
+
+  "accepted"
+}
+
+const runs_on = "a quoted cell runs on into what looks like another row"
+  + " (remove a stray quote, or put the cell on one line)"
+
+test "a finding that two ditto marks have made part of a cell is refused" {
+  results = """
+    tail,date,hours,result,inspector
+    N1,2026-01-01,5,clean,Smith
+    N1,2026-02-01,6,clean,"
+    N2,2026-02-01,7,finding,"
+    """
+
+  expect refusal_of_files("tail\nN1\nN2", "tail,hours\nN1,9\nN2,9", results)
+    == "results: line 3: {runs_on}"
+}
+
+test "ditto marks don't give one aircraft the day that another left" {
+  fleet = "tail,type,left\nN1,A320,\nN2,\",\nN3,\",2026-05-01\n"
+  expect refusal_of_files(fleet, "tail,hours\nN1,9\nN2,900", "tail,date,hours,result")
+    == "fleet: line 3: {runs_on}"
+}
