@@ -173,3 +173,56 @@ test "ditto marks don't give one aircraft the day that another left" {
   expect refusal_of_files(fleet, "tail,hours\nN1,9\nN2,900", "tail,date,hours,result")
     == "fleet: line 3: {runs_on}"
 }
+
+// What a person might type in a column that the planner ignores.
+table Remark | cell: Str                    | is_stray: Bool {
+  empty      | ""                           | false
+  quoted     | `"crack, 2"" long"`          | false
+  two_lines  | "\"frame 40\r\nsee report\"" | false
+  ditto      | `"`                          | true
+  unclosed   | `"see report, page 2`        | true
+  inches     | `crack 2"`                   | true
+}
+
+const plain_files: [[Str; 4]; 3] = [
+  ["tail,joined,left", "N1,,", "N2,2026-01-01,", "N3,,2026-05-01"],
+  ["tail,hours", "N1,9", "N2,8", "N3,7"],
+  [
+    "tail,date,hours,result", "N1,2026-01-01,5,clean", "N2,2026-02-01,6,finding",
+    "N1,2026-03-01,7,clean",
+  ],
+]
+
+// Puts another cell in each line, before the column `at`, or at the end.
+fn with_column(lines: [Str], at: Size, added: [Str]) -> Text {
+  var text = ""
+  for i, line in lines {
+    var cells = line.split(',').list()
+    cells.insert(min(at, cells.size), added[i])
+    text.add("{cells.join(",")}\n")
+  }
+
+  text
+}
+
+fn read_files(files: [Text]) -> Records {
+  Records.read(day("2027-01-07"), files[0], files[1], files[2])
+}
+
+type Column = Int where 0 <= it <= 4
+
+test "whatever an extra column holds, no row is lost or changed" (
+  remarks: [Remark; 4],
+  at: Column,
+) {
+  var files = plain_files.map(lines => lines.join("\n"))
+  expected = read_files(files)
+  file = each(0..3)
+  files[file] = with_column(plain_files[file], at, remarks.map(remark => remark.cell))
+  week = read_files(files) catch _ {
+    expect remarks.any(remark => remark.is_stray)
+    return
+  }
+
+  expect week == expected
+}
