@@ -307,6 +307,7 @@ fn result_rows(text: Str) -> List<Row<Inspection>> { read_rows<Inspection>(:resu
 
 fn read_rows<T: csv.Csv + Owned>(source: Source, text: Str, optional: [Str] = []) -> List<Row<T>> {
   var reader = csv.named_reader(text, ',') catch e { fail BadRecords { source, message: "{e}" } }
+  check_quotes(source, reader.line, reader.names)
   reader.rename_columns(name => name.trim().lower_ascii()) catch e {
     fail BadRecords { source, message: "{e}" }
   }
@@ -322,11 +323,37 @@ fn read_rows<T: csv.Csv + Owned>(source: Source, text: Str, optional: [Str] = []
   var rows = List<Row<T>>()
   {
     while reader.next() {
+      check_quotes(source, reader.line, reader.row)
       rows.push(Row { source, line: reader.line, value: reader.decode<T>(options) })
     }
   } catch e {
-    fail BadRecords { source, message: "{e}" }
+    fail match e {
+      BadRecords(bad) => bad
+      else => BadRecords { source, message: "{e}" }
+    }
   }
 
   rows
+}
+
+// Two stray quotes, such as ditto marks, are valid CSV for one cell that holds the rows between
+// them. A remark may really have several lines, so this only refuses lines that could be rows.
+fn check_quotes(source: Source, line: Size, cells: [Text]) {
+  if not cells.any(cell => cell.has('\n')) { return }
+
+  joined = cells.join(",")
+  lines = joined.split('\n').list()
+  hides_row = lines[1..].any(later => {
+    later.split(',').count() >= cells.size and (source != :results or has_date(later))
+  })
+
+  if hides_row and lines[0].split(',').count() >= cells.size {
+    problem = "a quoted cell runs on into what looks like another row"
+    advice = "remove a stray quote, or put the cell on one line"
+    fail BadRecords { source, message: "line {line}: {problem} ({advice})" }
+  }
+}
+
+fn has_date(line: Str) -> Bool {
+  line.split(',').any(cell => Date.read(cell.trim()) is not none)
 }

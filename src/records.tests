@@ -174,6 +174,12 @@ test "ditto marks don't give one aircraft the day that another left" {
     == "fleet: line 3: {runs_on}"
 }
 
+test "a remark of several lines is accepted, even with many commas or a date" {
+  remark = each("cracks at\nframes 40, 41, 42, 43, 44", "see the report of\n2026-01-02\n")
+  results = "tail,date,hours,result,remarks\nN1,2026-01-01,5,finding,\"{remark}\"\n"
+  expect refusal_of_files("tail\nN1", "tail,hours\nN1,9", results) == "accepted"
+}
+
 // What a person might type in a column that the planner ignores.
 table Remark | cell: Str                    | is_stray: Bool {
   empty      | ""                           | false
