@@ -232,3 +232,14 @@ test "whatever an extra column holds, no row is lost or changed" (
 
   expect week == expected
 }
+
+test "extra columns are ignored even if they share a name" {
+  names = each("notes,notes", "Notes,notes", " , ")
+  results = "tail,date,hours,result,{names}\nN1,2026-01-01,5,finding,a,b\n"
+  expect refusal_of_files("tail\nN1", "tail,hours\nN1,9", results) == "accepted"
+}
+
+test "spaces around a cell are ignored even if it's quoted" {
+  results = "tail, date, hours, result, remarks\nN1, 2026-01-01, 5, finding, \"crack, frame 40\"\n"
+  expect refusal_of_files("tail\nN1", "tail,hours\nN1,9", results) == "accepted"
+}
