@@ -243,3 +243,52 @@ test "spaces around a cell are ignored even if it's quoted" {
   results = "tail, date, hours, result, remarks\nN1, 2026-01-01, 5, finding, \"crack, frame 40\"\n"
   expect refusal_of_files("tail\nN1", "tail,hours\nN1,9", results) == "accepted"
 }
+
+// How a cell is written, which makes no difference to what it says.
+data Style { is_quoted: Bool, has_space_before: Bool, has_space_after: Bool }
+
+fn Style.write(self, cell: Str) -> Text {
+  quote = if @is_quoted { "\"" } else { "" }
+  before = if @has_space_before { " " } else { "" }
+  after = if @has_space_after { " " } else { "" }
+  "{before}{quote}{cell}{quote}{after}"
+}
+
+table Heading | cell: Str {
+  unnamed     | ""
+  notes       | "notes"
+  capital     | "Notes"
+  wrapped     | "\"Notes\n(free text)\""
+}
+
+data Extra { heading: Heading, at: Column }
+
+type Extras = List<Extra> where it.size <= 3
+
+// Writes one of the plain files with these extra columns, and each of its own cells in a style.
+fn restyled(lines: [Str], extras: [Extra], styles: [Style; 5]) -> Text {
+  var text = "", written = 0
+  for i, line in lines {
+    var cells = List<Text>()
+    for cell in line.split(',') {
+      cells.push(styles[written % styles.size].write(cell))
+      written += 1
+    }
+
+    for extra in extras {
+      cells.insert(min(extra.at, cells.size), if i == 0 { extra.heading.cell } else { "x" })
+    }
+
+    text.add("{cells.join(",")}\n")
+  }
+
+  text
+}
+
+test "extra columns, quotes and spaces never change the records" (
+  extras: Extras,
+  styles: [Style; 5],
+) {
+  expect read_files(plain_files.map(lines => restyled(lines, extras, styles)))
+    == read_files(plain_files.map(lines => lines.join("\n")))
+}
