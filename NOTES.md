@@ -30,7 +30,7 @@
   - an aircraft in the fleet has no hours, or an aircraft has fewer than it had at an inspection
   - an aircraft has a result with fewer hours than any of its results of an earlier date, clean or not, however old, and even if it has left. The message gives the tail number, and the line, date and hours of both rows. If several pairs clash, it names one
   - a quoted cell runs over several lines, and its first line and a later one each have the commas of a whole row, as when two ditto marks (") swallow the rows between them. In the results, the later line needs a date too
-  - a file lacks a required column, even if it has no rows
+  - a file lacks a required column, even if it has no rows, or has two of a column that the planner reads
 - These results are accepted:
   - equal hours on different dates, as for a parked aircraft
   - different hours on one date, in any order. Each is still compared with every other date's

@@ -306,14 +306,21 @@ fn hours_rows(text: Str) -> List<Row<FlightHours>> { read_rows<FlightHours>(:hou
 fn result_rows(text: Str) -> List<Row<Inspection>> { read_rows<Inspection>(:results, text) }
 
 fn read_rows<T: csv.Csv + Owned>(source: Source, text: Str, optional: [Str] = []) -> List<Row<T>> {
-  var reader = csv.named_reader(text, ',') catch e { fail BadRecords { source, message: "{e}" } }
-  check_quotes(source, reader.line, reader.names)
-  reader.rename_columns(name => name.trim().lower_ascii()) catch e {
+  columns = csv.column_names<T>()
+  strict = csv.repair(text, ',', csv.Leniency { trim_around_quotes: true })
+  numbered = number_extra_columns(strict, columns) catch e {
     fail BadRecords { source, message: "{e}" }
   }
 
+  var reader = csv.named_reader(numbered, ',') catch e {
+    fail BadRecords { source, message: "{e}" }
+  }
+
+  check_quotes(source, reader.line, reader.names)
+  reader.rename_columns(column_name) catch e { fail BadRecords { source, message: "{e}" } }
+
   // This is checked even with no rows, or an export that failed would read as "no findings".
-  for column in csv.column_names<T>() {
+  for column in columns {
     if not reader.names.has(column) and not optional.has(column) {
       fail BadRecords { source, message: "there's no column named {column}" }
     }
@@ -334,6 +341,22 @@ fn read_rows<T: csv.Csv + Owned>(source: Source, text: Str, optional: [Str] = []
   }
 
   rows
+}
+
+fn column_name(heading: Str) -> Text { heading.trim().lower_ascii() }
+
+// The reader refuses any heading that's repeated, but that only matters for a column that's read.
+fn number_extra_columns(take text: Text, columns: [Text]) -> Text {
+  var header = csv.reader(text, ','), changes = List<csv.Change>()
+  if header.next() {
+    for at, heading in header.row {
+      if columns.has(column_name(heading)) { continue }
+      changes.push(:set(header.row_number, at, "{at}: {heading}"))
+    }
+  }
+
+  if changes.is_empty() { return text }
+  csv.with_changes(text, csv.Writer.for_programs(','), changes)
 }
 
 // Two stray quotes, such as ditto marks, are valid CSV for one cell that holds the rows between

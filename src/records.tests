@@ -186,6 +186,7 @@ table Remark | cell: Str                    | is_stray: Bool {
   quoted     | `"crack, 2"" long"`          | false
   two_lines  | "\"frame 40\r\nsee report\"" | false
   ditto      | `"`                          | true
+  spaced     | ` " `                        | true
   unclosed   | `"see report, page 2`        | true
   inches     | `crack 2"`                   | true
 }
