@@ -306,18 +306,21 @@ fn hours_rows(text: Str) -> List<Row<FlightHours>> { read_rows<FlightHours>(:hou
 fn result_rows(text: Str) -> List<Row<Inspection>> { read_rows<Inspection>(:results, text) }
 
 fn read_rows<T: csv.Csv + Owned>(source: Source, text: Str, optional: [Str] = []) -> List<Row<T>> {
+  parse_rows<T>(source, text, optional) catch e {
+    fail match e {
+      BadRecords(bad) => bad
+      else => BadRecords { source, message: "{e}" }
+    }
+  }
+}
+
+fn parse_rows<T: csv.Csv + Owned>(source: Source, text: Str, optional: [Str]) -> List<Row<T>> {
   columns = csv.column_names<T>()
   strict = csv.repair(text, ',', csv.Leniency { trim_around_quotes: true })
-  numbered = number_extra_columns(strict, columns) catch e {
-    fail BadRecords { source, message: "{e}" }
-  }
-
-  var reader = csv.named_reader(numbered, ',') catch e {
-    fail BadRecords { source, message: "{e}" }
-  }
-
+  numbered = number_extra_columns(strict, columns)
+  var reader = csv.named_reader(numbered, ',')
   check_quotes(source, reader.line, reader.names)
-  reader.rename_columns(column_name) catch e { fail BadRecords { source, message: "{e}" } }
+  reader.rename_columns(column_name)
 
   // This is checked even with no rows, or an export that failed would read as "no findings".
   for column in columns {
@@ -328,16 +331,9 @@ fn read_rows<T: csv.Csv + Owned>(source: Source, text: Str, optional: [Str] = []
 
   options = csv.RecordOptions { allow_missing: optional, trim_cells: true }
   var rows = List<Row<T>>()
-  {
-    while reader.next() {
-      check_quotes(source, reader.line, reader.row)
-      rows.push(Row { source, line: reader.line, value: reader.decode<T>(options) })
-    }
-  } catch e {
-    fail match e {
-      BadRecords(bad) => bad
-      else => BadRecords { source, message: "{e}" }
-    }
+  while reader.next() {
+    check_quotes(source, reader.line, reader.row)
+    rows.push(Row { source, line: reader.line, value: reader.decode<T>(options) })
   }
 
   rows
