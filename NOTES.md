@@ -2,6 +2,8 @@
 
 ## Open questions
 - **Does a finding from before an aircraft joined hold the whole fleet's escalation open?** Yes, until that aircraft has a later clean inspection, since the spec says any finding. So an earlier operator's finding needs its clean follow-up in the results too. The alternative is to schedule just that aircraft.
+- **Should the planner detect a file that's been cut short?** It can't always today, despite rule 5. Results that stop at the end of a row get a plan without the later findings, and hours that stop inside the last number (70 for 7000) are believed unless a result contradicts them. The alternative is to require a last row with a count, which the exports would have to write.
+- **Should a fleet list have to have `joined` and `left`?** They're optional, so a heading such as `date left` is ignored as an extra column. An aircraft that has left, and still has hours, can then take a place in the sample. The alternative is to require both headings.
 
 ## Rules that must always hold
 1. The aircraft with the most hours since its last inspection is always in the sample.

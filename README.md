@@ -44,7 +44,7 @@ It's **proved** that a plan is only made from records that hold every row of the
 - Every aircraft in the fleet has hours, and no aircraft's are fewer than it had at an inspection.
 - No aircraft's hours go down from one date to a later one.
 
-The proof starts from rows. Reading the files, turning them into rows and refusing a damaged row or header are **only tested**, by examples. So is the wording of a refusal, though generated rows test that hours which go down are blamed on two rows that clash. That good records are accepted is tested by examples and on generated histories.
+The proof starts from rows. Reading the files, turning them into rows and refusing a damaged row or header are **only tested**: by examples, and on generated files with extra columns, spaces and stray quotes. A file that was cut short can pass for a whole one. Only examples test the wording of a refusal, though generated rows test that hours which go down are blamed on two rows that clash. That good records are accepted is tested by examples and on generated histories.
 
 ### The plan
 The sampling state is in Rust (src/sampler.rs), where nothing is proved. So these rules are **checked on every run**, against the records and not by the Rust's word, and it's proved that no plan is made unless they hold:
@@ -58,6 +58,8 @@ The sampling state is in Rust (src/sampler.rs), where nothing is proved. So thes
 - The plan names the latest day with a finding, and just the aircraft that had one that day.
 - An open escalation awaits just the aircraft in the fleet that have had no clean inspection since that day, and there's at least one.
 - A closed escalation names a day by which the whole fleet had been inspected clean.
+
+The whole fleet there means the aircraft that were in it on that day.
 
 It's also **proved** that the required size is exactly the percentage, rounded up.
 
