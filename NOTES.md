@@ -1,30 +1,34 @@
 # Notes
 
 ## Open questions
-- **Does a finding from before an aircraft joined hold the whole fleet's escalation open?** Yes, until that aircraft has a later clean inspection, since the spec says any finding. So an earlier operator's finding needs its clean follow-up in the results too. The alternative is to schedule just that aircraft.
-- **Should the planner detect a file that's been cut short?** It can't always today, despite rule 5. Results that stop at the end of a row get a plan without the later findings, and hours that stop inside the last number (70 for 7000) are believed unless a result contradicts them. The alternative is to require a last row with a count, which the exports would have to write.
-- **Should a fleet list have to have `joined` and `left`?** They're optional, so a heading such as `date left` is ignored as an extra column. An aircraft that has left, and still has hours, can then take a place in the sample. The alternative is to require both headings.
+- **Does a clean result from before an aircraft joined, or on its joining day, answer an earlier finding when its due date is worked out?** Yes, as it does for the escalation. Counting a finding "as of its joining day" only moves the due date. The alternative is to ask for a clean result after the joining day, which could make such an aircraft overdue after the next finding.
 
 ## Rules that must always hold
-1. The aircraft with the most hours since its last inspection is always in the sample.
+1. The aircraft with the most hours since its last inspection is always in the sample. In a plan by intervals, that means each highest-time aircraft.
 2. The sample is never smaller than the required percentage of the fleet, rounded up.
 3. No tail number is in the sample twice, and each one is in the fleet.
 4. After any finding, every aircraft is scheduled, until the whole fleet has been inspected clean.
-5. Records that are damaged or contradict each other give an error, and never a plan.
+5. Records that are damaged or contradict each other give an error, and never a plan. A file that's been cut short can't always be told from a whole one (see below).
 6. No plan is made from results in which an aircraft's hours go down from one date to a later one.
+7. An aircraft is shown as done only if a result on record earns it, and never as both done and to inspect.
+8. An aircraft in the fleet that has no clean result since a finding in an earlier interval, when it was already in the fleet, is always shown as overdue.
+
+In a plan by intervals, the sample is the aircraft done plus those listed to inspect, and it's the whole fleet while an escalation is open.
 
 ## Other rules
 - An aircraft that's never been inspected counts all of its hours. An inspection with a finding resets the count, as a clean one does. If its latest date has several results, the count starts from the most hours.
 - If several aircraft tie for the most hours, all of them are sampled, even if that's more than the required size, and even if they tie at zero.
 - The rest of the sample goes by hours since inspection. A tie there goes by tail number, in alphabetical order.
-- The planner doesn't know how long an interval is. It plans the one that starts on the planning date, and prints no due date. So a finding reaches the schedule at the next run: run it again as soon as there's one.
-- While an escalation is open, an aircraft that's already been inspected clean is scheduled again. The plan shows which ones the escalation still waits for.
+- Without `--start` and `--days`, the planner doesn't know how long an interval is. It plans the one that starts on the planning date, and prints no due date. So a finding reaches the schedule at the next run: run it again as soon as there's one.
+- While an escalation is open, an aircraft that's already been inspected clean is scheduled again, unless it's done in this interval. The plan shows which ones the escalation still waits for.
 - A second finding starts the escalation over. Only clean inspections after the latest finding count.
 - A clean inspection on the day of a finding doesn't count. Results have no time of day, so it may have come first.
-- The aircraft that had the finding needs a later clean inspection, like any other. That holds even for a finding from before it joined: no escalation closes until it's had one, or has left.
+- The aircraft that had the finding needs a later clean inspection, like any other. That holds even for a finding from before it joined: no escalation closes until it's had one, or has left. So an earlier operator's finding needs its clean follow-up in the results too.
 - Given that, an escalation closes on the first day when every aircraft then in the fleet has been inspected clean. An aircraft is in the fleet on the day that it joins, and not on the day that it leaves. A finding still counts after its aircraft has left.
 - The plan names only the findings of the latest day that had any.
 - Tail numbers are printable ASCII. Their case, the case of column names, and spaces around a cell are ignored, and so are extra columns.
+- Files need no count row. So results that stop at the end of a row get a plan without the later findings, and hours that stop inside the last number (70 for 7000) are believed unless a result contradicts them.
+- `joined` and `left` are optional, so a heading such as `date left` is ignored as an extra column.
 - Records are refused if:
   - a date is after the planning date, which by default is today in the local time zone
   - the fleet is empty, or an aircraft left before it joined
@@ -37,3 +41,15 @@
   - equal hours on different dates, as for a parked aircraft
   - different hours on one date, in any order. Each is still compared with every other date's
   - those dated before an aircraft joined or after it left
+
+### Plans by intervals
+- `--start DATE --days N` gives intervals of N days (1 to 3660) that run back to back, before and after DATE, which is the first day of one. The plan covers the one that holds the planning date.
+- One option without the other, or a bad value, exits with 2. So does an interval that runs outside the years 0 to 9999, whose dates can't be written. A plan exits with 0, even if it's short or overdue.
+- The highest-time aircraft are those with the most hours now since their last inspection before this interval, or in all if there's none. So inspecting one doesn't promote the next.
+- With no escalation open, an aircraft in the fleet is done if it has any result in this interval, and counts once. Each highest-time aircraft that isn't done is listed, even if enough others are. Then others that aren't done are listed, by hours since inspection, until the sample reaches the required size.
+- With an escalation open, an aircraft is done only by a clean result that's in this interval and on a later day than the latest finding. All the others are listed.
+- An aircraft that the escalation awaits goes by the earliest finding, on any aircraft, after whose day it has no clean result. It's due on the last day of that finding's interval. Any other that's listed is due on this interval's last day.
+- For that, a finding from before the aircraft joined counts as of its joining day, and only if an escalation was open at the end of that day. That's judged by the records as they are now, so it may have been held open by an aircraft that had yet to join.
+- "Previous interval" takes the fleet on that interval's last day. It gives how many of those had any result in that interval, and the percentage of that fleet, rounded up. It ends with ", SHORT" if the first is less.
+- Aircraft done go by tail number. Aircraft to inspect go by due date, then most hours since inspection, then tail number. A due date before the planning date is followed by " OVERDUE".
+- "Most hours" is said only of a highest-time aircraft with no result in this interval.

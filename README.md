@@ -33,6 +33,11 @@ N101FA      1590.50  2026-06-04      next by hours, to fill the sample
 
 Each file is CSV with a header row. Dates are written as 2027-01-07. Hours and the percentage can have two decimal places.
 
+Check your exports for two things that the planner can't see:
+
+- **A file that was cut short can pass for a whole one.** The plan then misses the findings that were cut off, or believes 70 hours where 7000 were meant.
+- **A heading such as "date left" is ignored,** like any other extra column. Unless it's `left`, an aircraft that has left and still has hours can take a place in the sample.
+
 The exit code is 0 for a plan, with or without an escalation, 1 for bad records, 2 for a bad option or a file that can't be read, and 3 if the output was lost. 4 and 101 mean a fault in the program, such as a wrong answer from the Rust.
 
 ## What's proved
