@@ -1,5 +1,5 @@
-// Compares plans with a model that lives through the fleet's history a day at a time, where the
-// Rust works back from the latest finding.
+// Compares plans with a model that lives through the fleet's history a day at a time, as the Rust
+// does. clearance.tests works back from the latest finding instead.
 import ./helpers { day, records_of }
 import ./plan { Percent, Plan }
 

@@ -5,7 +5,7 @@
 mod stet;
 
 use std::cmp::Reverse;
-use std::collections::{BTreeMap, BTreeSet};
+use std::collections::{BTreeMap, BTreeSet, HashSet};
 use stet::{Aircraft, Escalation, Finding, Hours, Inspection, Outcome, Standing, TimeDate};
 
 pub struct Sampler {
@@ -33,7 +33,12 @@ impl Sampler {
             .map(|each| (each.tail.clone(), standing(hours[&each.tail], history(&each.tail))))
             .collect();
 
-        Sampler { fleet, escalation: escalation(aircraft, inspections) }
+        let Some(finding) = latest_finding(inspections) else {
+            return Sampler { fleet, escalation: Escalation::NoFindings };
+        };
+
+        let replay = Replay::of(aircraft, &histories);
+        Sampler { fleet, escalation: replay.escalation(aircraft, finding) }
     }
 
     pub fn standing(&self, tail: &str) -> Standing {
@@ -69,48 +74,114 @@ fn standing(flown: Hours, history: &[&Inspection]) -> Standing {
     }
 }
 
-/// The fleet only has to be cleared of the latest finding, which clears it of earlier ones too.
-fn escalation(aircraft: &[Aircraft], inspections: &[Inspection]) -> Escalation {
-    let Some(finding) = latest_finding(inspections) else {
-        return Escalation::NoFindings;
-    };
+/// What can happen to an aircraft, in the order that it counts within one day.
+#[derive(Clone, Copy, PartialEq, Eq, PartialOrd, Ord)]
+enum Event {
+    Joins,
+    Clean,
+    Finding,
+    Leaves,
+}
 
-    let mut first_clean: BTreeMap<&str, TimeDate> = BTreeMap::new();
-    for inspection in inspections {
-        if inspection.result == Outcome::Clean && inspection.date > finding.date {
-            let first = first_clean.entry(&inspection.tail).or_insert(inspection.date);
-            *first = inspection.date.min(*first);
+/// The escalation as it stood at the end of a day. An aircraft is its position in the fleet list.
+#[derive(Default)]
+struct Replay {
+    fleet: HashSet<usize>,
+    departed: HashSet<usize>,
+    /// These have been inspected clean since the day of the latest finding, in the fleet or not.
+    clean: HashSet<usize>,
+    clean_in_fleet: HashSet<usize>,
+    /// These haven't left, and have had no clean inspection since a finding of their own.
+    suspects: HashSet<usize>,
+    is_open: bool,
+    cleared_on: Option<TimeDate>,
+}
+
+impl Replay {
+    /// Each day is judged by the fleet as it was then, so that an aircraft that joins later doesn't
+    /// reopen an escalation that has closed, unless it brings a finding of its own.
+    fn of(aircraft: &[Aircraft], histories: &BTreeMap<&str, Vec<&Inspection>>) -> Replay {
+        let mut replay = Replay::default();
+        let mut days: BTreeMap<TimeDate, Vec<(Event, usize)>> = BTreeMap::new();
+        for (id, each) in aircraft.iter().enumerate() {
+            let mut add = |day, event| days.entry(day).or_default().push((event, id));
+            match each.joined {
+                Some(day) => add(day, Event::Joins),
+                None => replay.apply(Event::Joins, id),
+            }
+            if let Some(day) = each.left {
+                add(day, Event::Leaves);
+            }
+            for inspection in histories.get(&*each.tail).into_iter().flatten() {
+                match inspection.result {
+                    Outcome::Clean => add(inspection.date, Event::Clean),
+                    Outcome::Finding => add(inspection.date, Event::Finding),
+                }
+            }
+        }
+
+        for (day, mut events) in days {
+            events.sort_unstable();
+            for &(event, id) in &events {
+                replay.apply(event, id);
+            }
+            if replay.is_open && replay.is_fleet_clean() {
+                replay.is_open = false;
+                replay.cleared_on = Some(day);
+            }
+        }
+
+        replay
+    }
+
+    fn apply(&mut self, event: Event, id: usize) {
+        match event {
+            Event::Joins => {
+                self.fleet.insert(id);
+                if self.clean.contains(&id) {
+                    self.clean_in_fleet.insert(id);
+                }
+            }
+            Event::Clean => {
+                self.suspects.remove(&id);
+                if self.clean.insert(id) && self.fleet.contains(&id) {
+                    self.clean_in_fleet.insert(id);
+                }
+            }
+            Event::Finding => {
+                self.is_open = true;
+                self.clean = HashSet::new();
+                self.clean_in_fleet = HashSet::new();
+                if !self.departed.contains(&id) {
+                    self.suspects.insert(id);
+                }
+            }
+            Event::Leaves => {
+                self.departed.insert(id);
+                self.fleet.remove(&id);
+                self.clean_in_fleet.remove(&id);
+                self.suspects.remove(&id);
+            }
         }
     }
 
-    let is_clean = |each: &Aircraft, day: TimeDate| {
-        first_clean.get(&*each.tail).is_some_and(|&clean| clean <= day)
-    };
-
-    // Each day is judged by the fleet as it was then, so that an aircraft that joins later doesn't
-    // reopen an escalation that has closed, unless it brings a finding of its own.
-    let suspects = with_own_finding(aircraft, inspections, finding.date);
-    let is_fleet_clean = |day: TimeDate| {
-        let mut fleet = aircraft.iter().filter(|each| was_in_fleet(each, day)).peekable();
-        fleet.peek().is_some()
-            && fleet.all(|each| is_clean(each, day))
-            && suspects.iter().all(|each| is_clean(each, day) || had_left(each, day))
-    };
-
-    // The answer can only change on a day when an aircraft is first found clean, joins or leaves.
-    let mut days: BTreeSet<TimeDate> = first_clean.values().copied().collect();
-    days.extend(aircraft.iter().flat_map(|each| [each.joined, each.left]).flatten());
-    if let Some(&cleared_on) = days.range(finding.date..).find(|&&day| is_fleet_clean(day)) {
-        return Escalation::Closed { finding, cleared_on };
+    fn is_fleet_clean(&self) -> bool {
+        !self.fleet.is_empty()
+            && self.clean_in_fleet.len() == self.fleet.len()
+            && self.suspects.is_empty()
     }
 
-    let awaiting = aircraft
-        .iter()
-        .filter(|each| each.left.is_none() && !first_clean.contains_key(&*each.tail))
-        .map(|each| each.tail.clone())
-        .collect();
-
-    Escalation::Open { finding, awaiting }
+    /// `finding` is the latest one.
+    fn escalation(&self, aircraft: &[Aircraft], finding: Finding) -> Escalation {
+        match self.cleared_on {
+            Some(cleared_on) if !self.is_open => Escalation::Closed { finding, cleared_on },
+            _ => {
+                let awaited = self.fleet.difference(&self.clean);
+                let awaiting = awaited.map(|&id| aircraft[id].tail.clone()).collect();
+                Escalation::Open { finding, awaiting }
+            }
+        }
+    }
 }
 
 fn latest_finding(inspections: &[Inspection]) -> Option<Finding> {
@@ -120,29 +191,4 @@ fn latest_finding(inspections: &[Inspection]) -> Option<Finding> {
         findings.filter(|each| each.date == date).map(|each| &each.tail).collect();
 
     Some(Finding { date, tails: tails.into_iter().cloned().collect() })
-}
-
-/// The aircraft that, by `day`, had had a finding and no clean inspection on a later day.
-fn with_own_finding<'a>(
-    aircraft: &'a [Aircraft],
-    inspections: &[Inspection],
-    day: TimeDate,
-) -> Vec<&'a Aircraft> {
-    // On one date, a finding comes after a clean result.
-    let mut latest: BTreeMap<&str, (TimeDate, bool)> = BTreeMap::new();
-    for inspection in inspections.iter().filter(|each| each.date <= day) {
-        let result = (inspection.date, inspection.result == Outcome::Finding);
-        let last = latest.entry(&inspection.tail).or_insert(result);
-        *last = result.max(*last);
-    }
-
-    aircraft.iter().filter(|each| matches!(latest.get(&*each.tail), Some((_, true)))).collect()
-}
-
-fn was_in_fleet(aircraft: &Aircraft, day: TimeDate) -> bool {
-    aircraft.joined.is_none_or(|joined| joined <= day) && !had_left(aircraft, day)
-}
-
-fn had_left(aircraft: &Aircraft, day: TimeDate) -> bool {
-    aircraft.left.is_some_and(|left| left <= day)
 }
