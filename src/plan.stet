@@ -15,6 +15,7 @@ pub type Plan {
   pub readonly fleet: Map<Tail, Standing>,
   pub readonly escalation: Escalation,
   pub readonly sample: List<Tail>,
+  pub readonly joined_in_escalation: Set<Tail>,  // This alone is taken on the sampler's word.
 }
   // No tail number is in the sample twice, and each is in the fleet.
   claim @sample.all_distinct(tail => tail)
@@ -117,7 +118,8 @@ pub fn Plan.make(week: Records, percent: Percent) -> Plan {
     fail WrongAnswer.misses_escalation
   }
 
-  Plan { date: week.date, percent, fleet, escalation, sample }
+  joined_in_escalation = state.joined_in_escalation()
+  Plan { date: week.date, percent, fleet, escalation, sample, joined_in_escalation }
 }
 
 // The records bear out each thing that the escalation says.

@@ -12,6 +12,7 @@ pub struct Sampler {
     /// The aircraft that are in the fleet now, by tail number.
     fleet: BTreeMap<String, Standing>,
     escalation: Escalation,
+    joined_in_escalation: BTreeSet<String>,
 }
 
 impl Sampler {
@@ -34,11 +35,13 @@ impl Sampler {
             .collect();
 
         let Some(finding) = latest_finding(inspections) else {
-            return Sampler { fleet, escalation: Escalation::NoFindings };
+            let joined_in_escalation = BTreeSet::new();
+            return Sampler { fleet, escalation: Escalation::NoFindings, joined_in_escalation };
         };
 
         let replay = Replay::of(aircraft, &histories);
-        Sampler { fleet, escalation: replay.escalation(aircraft, finding) }
+        let escalation = replay.escalation(aircraft, finding);
+        Sampler { fleet, escalation, joined_in_escalation: replay.joined_in_escalation }
     }
 
     pub fn standing(&self, tail: &str) -> Standing {
@@ -47,6 +50,10 @@ impl Sampler {
 
     pub fn escalation(&self) -> Escalation {
         self.escalation.clone()
+    }
+
+    pub fn joined_in_escalation(&self) -> BTreeSet<String> {
+        self.joined_in_escalation.clone()
     }
 
     /// Chooses from the fleet that was loaded. `_fleet` is only there for the planner's check.
@@ -95,6 +102,7 @@ struct Replay {
     suspects: HashSet<usize>,
     is_open: bool,
     cleared_on: Option<TimeDate>,
+    joined_in_escalation: BTreeSet<String>,
 }
 
 impl Replay {
@@ -128,6 +136,11 @@ impl Replay {
             if replay.is_open && replay.is_fleet_clean() {
                 replay.is_open = false;
                 replay.cleared_on = Some(day);
+            }
+            for (event, id) in events {
+                if event == Event::Joins && replay.is_open {
+                    replay.joined_in_escalation.insert(aircraft[id].tail.clone());
+                }
             }
         }
 

@@ -31,6 +31,9 @@ pub port Sampling {
 
   Sampler.escalation(self) readonly -> Escalation
 
+  // The aircraft that joined on a day at whose end an escalation was open.
+  Sampler.joined_in_escalation(self) readonly -> Set<Tail>
+
   // Chooses at least `size` aircraft, or all of them while an escalation is open, and lists them
   // from the most hours since inspection down.
   // A sample that repeats a tail number, or has one that isn't in `fleet`, stops the program.

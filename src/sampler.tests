@@ -126,3 +126,26 @@ test "a finding outlasts its aircraft, even if the fleet is empty for a while" {
   expect Sampler.of(week).escalation()
     == :open(Finding { date: day("2026-03-01"), tails: ["N1"] }, Set.of(["N2"]))
 }
+
+// Whether N2 joined in an escalation, after a finding on N1 on 2026-03-01 and these results.
+fn joins_in_escalation(joined: Str, results: [Str], others: [Str] = []) -> Bool {
+  fleet = ["N1,,", "N2,{joined},"] + others
+  hours = fleet.map(row => "{row.cut(',').0},100")
+  week = records_of(fleet, hours.map(row => row[..]), ["N1,2026-03-01,50,finding"] + results)
+  Sampler.of(week).joined_in_escalation().has("N2")
+}
+
+test "an aircraft joins in an escalation if one is open at the end of that day" {
+  results = ["N1,2026-03-09,60,clean", "N1,2026-06-01,70,finding"]
+  expect joins_in_escalation(each("2026-03-01", "2026-03-09", "2026-06-01", "2026-07-01"), results)
+  expect not joins_in_escalation(each("", "2026-02-28", "2026-03-10", "2026-05-31"), results)
+  expect not joins_in_escalation("2026-03-09", results + ["N2,2026-03-09,5,clean"])
+}
+
+test "the escalation that an aircraft joins in can be held open by one that has yet to join" {
+  results = ["N1,2026-03-09,60,clean", "N3,2026-02-01,5,finding"]
+  expect joins_in_escalation("2026-04-01", results, ["N3,2026-05-01,"])
+  expect not joins_in_escalation("2026-04-01", results + ["N3,2026-02-02,5,clean"], [
+    "N3,2026-05-01,",
+  ])
+}
