@@ -80,6 +80,16 @@ fn is_fleet_clean(week: Records, found_on: Date, day: Date) -> Bool {
 fn confirms_reinspections(week: Records, day: Date) -> Bool {
   claim result == were_reinspected(week, day)
 
+  last_clean = last_clean_dates(week, day)
+  week.inspections.all(found => {
+    found.result == :clean
+      or (week.aircraft.get(found.tail)?.left is some(left) and left <= day)
+      or (last_clean.get(found.tail) is some(last) and found.date < last)
+  })
+}
+
+// Each aircraft's latest clean inspection, up to and including `day`.
+pub fn last_clean_dates(week: Records, day: Date) -> Map<Tail, Date> {
   var last_clean = Map<Tail, Date>()
   for at, done in week.inspections {
     invariant every tail: Tail {
@@ -96,11 +106,7 @@ fn confirms_reinspections(week: Records, day: Date) -> Bool {
     last_clean[done.tail] = done.date
   }
 
-  week.inspections.all(found => {
-    found.result == :clean
-      or (week.aircraft.get(found.tail)?.left is some(left) and left <= day)
-      or (last_clean.get(found.tail) is some(last) and found.date < last)
-  })
+  last_clean
 }
 
 fn was_in_fleet(aircraft: Aircraft, day: Date) -> Bool {

@@ -43,6 +43,7 @@ pub table WrongAnswer | message: Str {
   misses_finding      | "it reports no open escalation, but the records don't bear that out"
   wrong_finding       | "the finding that it names isn't the latest one on record"
   wrong_awaited       | "the aircraft that it awaits don't match the records"
+  wrong_joining       | "it says that an aircraft joined outside the escalation that's still open"
 }
 
 // The percentage of the fleet, rounded up.
