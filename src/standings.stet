@@ -1,5 +1,6 @@
-// Checks against the records themselves how long each aircraft has flown since its last inspection.
-import ./records { Inspection, Records, Tail }
+// How long each aircraft has flown since its last inspection, by the records themselves.
+import time { Date }
+import ./records { Hours, Inspection, Records, Tail }
 import ./sampler { Standing }
 
 // In hundredths of an hour. An aircraft's hours never go down, so it had the most at its last
@@ -71,4 +72,29 @@ pub fn are_confirmed(week: Records, fleet: Map<Tail, Standing>) -> Bool {
 pub proof fn counts_hours_since(week: Records, tail: Tail, standing: Standing) {
   require is_true(week, tail, standing)
   claim standing.hours_since.units == hours_since(week, tail)
+}
+
+// The aircraft in the fleet with the most hours now since their last inspection before `first`.
+pub fn highest_time(week: Records, first: Date) -> Set<Tail> {
+  inspected_at = hours_inspected_before(week, first)
+  fleet = week.fleet().keys()
+  most = fleet.map(tail => flown_since(week, inspected_at, tail)).max()
+  Set.of(fleet.filter(tail => flown_since(week, inspected_at, tail) == most))
+}
+
+// Each aircraft's hours at its last inspection before `first`, which are the most of any of those.
+fn hours_inspected_before(week: Records, first: Date) -> Map<Tail, Hours> {
+  var inspected_at = Map<Tail, Hours>()
+  for done in week.inspections {
+    if done.date >= first { continue }
+    edit most = inspected_at.get_or_insert(done.tail, 0)
+    if done.hours > most { most = done.hours }
+  }
+
+  inspected_at
+}
+
+fn flown_since(week: Records, inspected_at: Map<Tail, Hours>, tail: Tail) -> Int {
+  flown = week.hours.get(tail) else panic("every aircraft in the fleet has hours")
+  flown.units - (inspected_at.get(tail) else 0).units
 }

@@ -1,0 +1,54 @@
+import ./helpers { day, records_of }
+
+// The interval is from 2026-11-01 to 2027-01-30, and the aircraft have flown 400 to 100 hours.
+fn progress_of(percent: Percent, results: [Str]) -> Progress {
+  fleet: [Str] = ["N4,,", "N3,,", "N2,,", "N1,,", "N9,,2026-12-31"]
+  week = records_of(fleet, ["N1,400", "N2,300", "N3,200", "N4,100"], results)
+  interval = Interval.holding(week.date, day("2026-11-01"), 91) else panic("it's in range")
+  Progress.make(week, percent, interval)
+}
+
+// Gives the aircraft done, and then those to inspect, with a star for the most hours.
+fn outline(percent: Percent, results: [Str]) -> Text {
+  made = progress_of(percent, results)
+  listed = made.to_inspect.map(visit => "{visit.tail}{if visit.has_most { "*" } else { "" }}")
+  "{made.done.join(" ")} | {listed.join(" ")}"
+}
+
+test "a result in this interval counts once toward the sample" {
+  expect outline(75, []) == " | N1* N2 N3"
+  expect outline(75, ["N4,2026-10-31,0,clean"]) == " | N1* N2 N3"
+  expect outline(75, ["N4,2026-11-01,0,clean", "N4,2027-01-07,0,clean"]) == "N4 | N1* N2"
+}
+
+test "an aircraft that has left isn't done" {
+  expect outline(50, ["N9,2026-12-01,0,clean"]) == " | N1* N2"
+}
+
+test "inspecting the highest-time aircraft doesn't promote the next" {
+  expect outline(25, ["N1,2026-12-01,390,clean"]) == "N1 | "
+  expect outline(50, ["N1,2026-12-01,390,clean"]) == "N1 | N2"
+}
+
+test "each highest-time aircraft is listed, even if enough others are done" {
+  results = ["N4,2026-12-01,0,clean", "N3,2026-12-01,0,clean", "N1,2026-10-31,100,clean"]
+  expect outline(25, results) == "N3 N4 | N1* N2*"
+}
+
+test "in an escalation, only a clean result of this interval that follows the finding is done" {
+  results = ["N1,2026-12-01,0,finding", "N2,2026-12-01,0,clean", "N3,2026-12-02,0,clean"]
+  expect outline(25, results) == "N3 | N1 N2 N4"
+  expect outline(25, ["N4,2026-10-01,0,finding", "N2,2026-10-31,0,clean"]) == " | N1* N3 N4 N2"
+}
+
+test "an awaited aircraft is due at the end of its finding's interval, and others at this one's" {
+  results = [
+    "N4,2026-08-01,0,finding",
+    "N2,2026-08-02,0,clean",
+    "N4,2026-08-02,0,finding",
+    "N1,2026-08-03,0,clean",
+  ]
+
+  expect progress_of(25, results).to_inspect.map(visit => "{visit.tail} {visit.due}")
+    == ["N3 2026-08-01", "N4 2026-08-01", "N2 2026-10-31", "N1 2027-01-30"]
+}
