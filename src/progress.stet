@@ -4,15 +4,19 @@ import time { Date }
 import ./arrears
 import ./interval { Interval }
 import ./plan { Percent, Plan }
-import ./records { Records, Tail }
+import ./records { Aircraft, Records, Tail }
 import ./standings
 
 // `has_most` is for a highest-time aircraft that has no result in this interval.
 pub data Visit { tail: Tail, due: Date, has_most: Bool }
 
+// How many of an interval's fleet were inspected in it, and the size of its normal sample.
+pub data Tally { inspected: Size, required: Size }
+
 pub type Progress {
   pub readonly basis: Plan,
   pub readonly interval: Interval,
+  pub readonly previous: Tally,
   pub readonly done: List<Tail>,
   pub readonly to_inspect: List<Visit>,
 }
@@ -35,7 +39,8 @@ pub fn Progress.make(week: Records, percent: Percent, interval: Interval) -> Pro
   })
 
   // The sort is stable, so aircraft that are due together stay in the sample's order.
-  Progress { basis, interval, done, to_inspect: visits.sorted_by(visit => visit.due) }
+  to_inspect = visits.sorted_by(visit => visit.due)
+  Progress { basis, interval, previous: tally_previous(week, percent, interval), done, to_inspect }
 }
 
 fn was_inspected(basis: Plan, interval: Interval, tail: Tail) -> Bool {
@@ -61,4 +66,20 @@ fn choose(basis: Plan, interval: Interval, done: [Tail], highest: Set<Tail>) -> 
   }
 
   chosen
+}
+
+fn tally_previous(week: Records, percent: Percent, interval: Interval) -> Tally {
+  results = week.inspections.filter(done => interval.previous_has(done.date))
+  inspected = Set.of(results.map(done => done.tail))
+  fleet = week.aircraft.values().filter(aircraft => was_in_fleet_before(aircraft, interval.first))
+  Tally {
+    inspected: fleet.count(aircraft => inspected.has(aircraft.tail)),
+    required: plan.required_size(percent, fleet.size),
+  }
+}
+
+// Whether it was in the fleet on the day before `first`.
+fn was_in_fleet_before(aircraft: Aircraft, first: Date) -> Bool {
+  not (aircraft.joined is some(joined) and first <= joined)
+    and not (aircraft.left is some(left) and left < first)
 }

@@ -1,8 +1,8 @@
 import ./helpers { day, records_of }
 
 // The interval is from 2026-11-01 to 2027-01-30, and the aircraft have flown 400 to 100 hours.
-fn progress_of(percent: Percent, results: [Str]) -> Progress {
-  fleet: [Str] = ["N4,,", "N3,,", "N2,,", "N1,,", "N9,,2026-12-31"]
+fn progress_of(percent: Percent, results: [Str], n9: Str = "N9,,2026-12-31") -> Progress {
+  fleet: [Str] = ["N4,,", "N3,,", "N2,,", "N1,,", n9]
   week = records_of(fleet, ["N1,400", "N2,300", "N3,200", "N4,100"], results)
   interval = Interval.holding(week.date, day("2026-11-01"), 91) else panic("it's in range")
   Progress.make(week, percent, interval)
@@ -51,4 +51,24 @@ test "an awaited aircraft is due at the end of its finding's interval, and other
 
   expect progress_of(25, results).to_inspect.map(visit => "{visit.tail} {visit.due}")
     == ["N3 2026-08-01", "N4 2026-08-01", "N2 2026-10-31", "N1 2027-01-30"]
+}
+
+test "the previous interval counts each aircraft with any result in it once" {
+  results = [
+    "N1,2026-08-01,0,clean",
+    "N2,2026-08-02,0,clean",
+    "N2,2026-09-01,0,clean",
+    "N3,2026-10-31,0,finding",
+    "N4,2026-11-01,0,clean",
+  ]
+
+  expect progress_of(50, results).previous == Tally { inspected: 2, required: 3 }
+}
+
+test "the previous interval takes the fleet on its last day" {
+  results = ["N9,2026-09-01,0,clean"]
+  expect progress_of(50, results, each("N9,,2026-11-01", "N9,2026-10-31,2026-11-01")).previous
+    == Tally { inspected: 1, required: 3 }
+  expect progress_of(50, results, each("N9,,2026-10-31", "N9,2026-11-01,2026-12-31")).previous
+    == Tally { inspected: 0, required: 2 }
 }
