@@ -1,10 +1,12 @@
-// fleetplan FLEET HOURS RESULTS --percent N [--date DATE]
+// fleetplan FLEET HOURS RESULTS --percent N [--date DATE] [--start DATE --days N]
 import cli
 import io
 import system
 import time { Date }
 import zone
+import ./interval { Days, Interval }
 import ./plan { Percent, Plan }
+import ./progress { Progress }
 import ./records { Records }
 import ./report
 
@@ -15,14 +17,18 @@ data Options {
   results: cli.File,  // CSV: tail, date, hours, result (clean or finding)
   percent: Percent,   // the share of the fleet to sample
   date: Date?,        // the planning date, if it isn't today
-}
+  start: Date?,       // plan by intervals, one of which starts on this day
+  days: Days?,        // the length of an interval
+} where (start is none) == (days is none), "--start and --days go together"
 
 Options is cli.Cli {
   fleet as "FLEET",
   hours as "HOURS",
   results as "RESULTS",
   percent as "--percent N",
-  date as "--date DATE"
+  date as "--date DATE",
+  start as "--start DATE",
+  days as "--days N"
 }
 
 data Failure { exit_code: u8, message: Text } where exit_code != 0
@@ -35,6 +41,17 @@ fn today() -> Date {
 
 fn read(file: cli.File) -> Text {
   io.read_text(file.path()) catch e { fail Failure { exit_code: 2, message: "{e}" } }
+}
+
+fn chosen_interval(options: Options, date: Date) -> Interval? {
+  (some(start), some(days)) = (options.start, options.days) else return none
+  message = "--start and --days give an interval that runs outside the years 0 to 9999"
+  Interval.holding(date, start, days) else fail Failure { exit_code: 2, message }
+}
+
+fn plan_text(week: Records, percent: Percent, interval: Interval?) -> Text {
+  current = interval else return report.text(Plan.make(week, percent))
+  report.interval_text(Progress.make(week, percent, current))
 }
 
 fn run(options: Options) {
@@ -57,16 +74,17 @@ fn run(options: Options) {
   }
 
   date = options.date else today()
+  interval = chosen_interval(options, date)
   (fleet, hours, results) = (read(options.fleet), read(options.hours), read(options.results))
   week = Records.read(date, fleet, hours, results) catch e {
     fail Failure { exit_code: 1, message: "{e.source.title}: {e.message}" }
   }
 
-  checked = Plan.make(week, options.percent) catch e {
+  text = plan_text(week, options.percent, interval) catch e {
     fail Failure { exit_code: 4, message: "the sampling module is at fault: {e.message}" }
   }
 
-  io.write_stdout(report.text(checked)) catch e {
+  io.write_stdout(text) catch e {
     fail Failure { exit_code: 3, message: "the plan is incomplete: {e}" }
   }
 }

@@ -248,3 +248,258 @@ test "an aircraft that joins with a finding outstanding keeps the escalation ope
     fleet: ["N1,,", "N2,,", "N3,2026-04-01,"],
   )
 }
+
+fn expect_plan(options: Str, fleet: [Str], hours: [Str], results: [Str], stdout: Str) {
+  scenarios.run(main, autostart: false, () => {
+    write_file("fleet", "tail,joined,left\n{fleet.join("\n")}\n")
+    write_file("hours", "tail,hours\n{hours.join("\n")}\n")
+    write_file("results", "{header}{results.join("\n")}\n")
+    expect run_command("fleet hours results --date 2027-01-07 {options}")
+      == CommandResult { stdout }
+  })
+}
+
+test "inspections already done count toward the interval's sample" with scenarios {
+  stdout = """
+    Inspection plan on 2027-01-07 for the interval 2026-11-01 to 2027-01-30
+
+    Fleet: 5 aircraft
+    Required sample: 3 (50% of the fleet, rounded up)
+    Escalation: none open (no findings on record)
+    Previous interval: 2 inspected (normal sample 3), SHORT
+
+    Done in this interval: 1 aircraft
+    Tail  Last inspected
+    N1    2026-12-15
+
+    Inspect 2 aircraft:
+    Tail  Hours since  Last inspected  Due         Why
+    N2        1500.00  2026-05-01      2027-01-30  next by hours, to fill the sample
+    N4        1000.00  2026-08-02      2027-01-30  next by hours, to fill the sample
+
+    """
+
+  expect_plan(
+    "--percent 50 --start 2026-11-01 --days 91",
+    ["N1,,", "N2,,", "N3,,", "N4,,", "N5,,", "N6,,2026-12-01"],
+    ["N1,9000", "N2,8000", "N3,7000", "N4,6000", "N5,5000"],
+    [
+      "N1,2026-03-01,6000,clean", "N1,2026-11-01,8500,clean", "N1,2026-12-15,8900,clean",
+      "N2,2026-05-01,6500,clean", "N3,2026-10-31,6600,clean", "N4,2026-08-02,5000,clean",
+      "N5,2026-08-01,4100,clean", "N6,2026-11-20,30000,clean",
+    ],
+    stdout,
+  )
+}
+
+test "highest-time aircraft are listed though the sample is large enough" with scenarios {
+  stdout = """
+    Inspection plan on 2027-01-07 for the interval 2026-11-01 to 2027-01-30
+
+    Fleet: 4 aircraft
+    Required sample: 1 (25% of the fleet, rounded up)
+    Escalation: none open (no findings on record)
+    Previous interval: 1 inspected (normal sample 1)
+
+    Done in this interval: 1 aircraft
+    Tail  Last inspected
+    N1    2026-12-01
+
+    Inspect 2 aircraft:
+    Tail  Hours since  Last inspected  Due         Why
+    N2        1200.00  never           2027-01-30  most hours since inspection
+    N3        1200.00  2026-06-01      2027-01-30  most hours since inspection
+
+    """
+
+  expect_plan(
+    "--percent 25 --start 2026-02-01 --days 91",
+    ["N1,,", "N2,,", "N3,,", "N4,,"],
+    ["N1,9000", "N2,1200", "N3,7000", "N4,6000"],
+    [
+      "N1,2026-09-01,8200,clean", "N1,2026-12-01,8800,clean", "N3,2026-06-01,5800,clean",
+      "N4,2026-07-01,5000,clean",
+    ],
+    stdout,
+  )
+}
+
+test "an interval with nothing left to inspect says so" with scenarios {
+  stdout = """
+    Inspection plan on 2027-01-07 for the interval 2026-12-09 to 2027-01-07
+
+    Fleet: 3 aircraft
+    Required sample: 1 (25% of the fleet, rounded up)
+    Escalation: none open (latest finding on 2026-12-10, on N1; fleet cleared on 2026-12-20)
+    Previous interval: 1 inspected (normal sample 1)
+
+    Done in this interval: 3 aircraft
+    Tail  Last inspected
+    N1    2026-12-20
+    N2    2026-12-19
+    N3    2026-12-18
+
+    Nothing left to inspect in this interval.
+
+    """
+
+  expect_plan(
+    "--percent 25 --start 2027-01-08 --days 30",
+    ["N1,,", "N2,,", "N3,,"],
+    ["N1,9000", "N2,8000", "N3,7000"],
+    [
+      "N2,2026-11-20,7600,clean", "N1,2026-12-10,8800,finding", "N3,2026-12-18,6900,clean",
+      "N2,2026-12-19,7900,clean", "N1,2026-12-20,8800,clean",
+    ],
+    stdout,
+  )
+}
+
+test "in an escalation, only a clean result after the finding's day is done" with scenarios {
+  stdout = """
+    Inspection plan on 2027-01-07 for the interval 2026-11-01 to 2027-01-30
+
+    Fleet: 5 aircraft
+    Required sample: 5 (the whole fleet; normally 2, which is 25% of the fleet, rounded up)
+    Escalation: OPEN (latest finding on 2026-12-01, on N1; 4 aircraft not yet inspected clean)
+    Previous interval: 2 inspected (normal sample 2)
+
+    Done in this interval: 1 aircraft
+    Tail  Last inspected
+    N4    2026-12-02
+
+    Inspect 4 aircraft:
+    Tail  Hours since  Last inspected  Due         Why
+    N5        1500.00  2026-06-01      2027-01-30  escalation: not yet inspected clean
+    N2         400.00  2026-11-15      2027-01-30  escalation: not yet inspected clean
+    N3         300.00  2026-12-01      2027-01-30  escalation: not yet inspected clean
+    N1         100.00  2026-12-01      2027-01-30  escalation: not yet inspected clean
+
+    """
+
+  expect_plan(
+    "--percent 25 --start 2026-11-01 --days 91",
+    ["N1,,", "N2,,", "N3,,", "N4,,", "N5,,"],
+    ["N1,9000", "N2,8000", "N3,7000", "N4,6000", "N5,5000"],
+    [
+      "N1,2026-03-01,6000,clean", "N2,2026-09-01,7000,clean", "N3,2026-09-01,6000,clean",
+      "N4,2026-06-01,4500,clean", "N5,2026-06-01,3500,clean", "N2,2026-11-15,7600,clean",
+      "N1,2026-12-01,8900,finding", "N3,2026-12-01,6700,clean", "N4,2026-12-02,5700,clean",
+    ],
+    stdout,
+  )
+}
+
+test "aircraft that never answered an earlier interval's finding are overdue" with scenarios {
+  stdout = """
+    Inspection plan on 2027-01-07 for the interval 2026-11-01 to 2027-01-30
+
+    Fleet: 5 aircraft
+    Required sample: 5 (the whole fleet; normally 2, which is 25% of the fleet, rounded up)
+    Escalation: OPEN (latest finding on 2026-12-01, on N2; 4 aircraft not yet inspected clean)
+    Previous interval: 2 inspected (normal sample 1)
+
+    Done in this interval: 1 aircraft
+    Tail  Last inspected
+    N1    2026-12-05
+
+    Inspect 4 aircraft:
+    Tail  Hours since  Last inspected  Due                 Why
+    N3        1200.00  2026-07-01      2026-10-31 OVERDUE  escalation: not yet inspected clean
+    N4         400.00  never           2026-10-31 OVERDUE  escalation: not yet inspected clean
+    N5        2000.00  never           2027-01-30          escalation: not yet inspected clean; most hours
+    N2         300.00  2026-12-01      2027-01-30          escalation: not yet inspected clean
+
+    """
+
+  expect_plan(
+    "--percent 25 --start 2026-11-01 --days 91",
+    ["N1,,", "N2,,", "N3,,", "N4,2026-10-28,", "N5,2026-11-10,"],
+    ["N1,9000", "N2,8000", "N3,7000", "N4,400", "N5,2000"],
+    [
+      "N3,2026-07-01,5800,clean", "N1,2026-10-20,8400,finding", "N1,2026-10-25,8400,clean",
+      "N2,2026-10-25,7400,clean", "N2,2026-12-01,7700,finding", "N1,2026-12-05,8800,clean",
+    ],
+    stdout,
+  )
+}
+
+test "an escalation that overruns its interval lists the whole fleet again" with scenarios {
+  stdout = """
+    Inspection plan on 2027-01-07 for the interval 2027-01-07 to 2027-04-07
+
+    Fleet: 3 aircraft
+    Required sample: 3 (the whole fleet; normally 1, which is 25% of the fleet, rounded up)
+    Escalation: OPEN (latest finding on 2026-12-20, on N1; 1 aircraft not yet inspected clean)
+    Previous interval: 2 inspected (normal sample 1)
+
+    Done in this interval: 0 aircraft
+
+    Inspect 3 aircraft:
+    Tail  Hours since  Last inspected  Due                 Why
+    N3        1000.00  2026-09-01      2027-01-06 OVERDUE  escalation: not yet inspected clean; most hours
+    N2         150.00  2026-12-28      2027-04-07          escalation: clean, but others aren't
+    N1         100.00  2026-12-28      2027-04-07          escalation: clean, but others aren't
+
+    """
+
+  expect_plan(
+    "--percent 25 --start 2027-01-07 --days 91",
+    ["N1,,", "N2,,", "N3,,"],
+    ["N1,9000", "N2,8000", "N3,7000"],
+    [
+      "N3,2026-09-01,6000,clean", "N1,2026-12-20,8900,finding", "N1,2026-12-28,8900,clean",
+      "N2,2026-12-28,7850,clean",
+    ],
+    stdout,
+  )
+}
+
+test "a finding that was cleared before an aircraft joined doesn't make it overdue" with scenarios {
+  stdout = """
+    Inspection plan on 2027-01-07 for the interval 2026-11-01 to 2027-01-30
+
+    Fleet: 3 aircraft
+    Required sample: 3 (the whole fleet; normally 1, which is 25% of the fleet, rounded up)
+    Escalation: OPEN (latest finding on 2027-01-04, on N2; 3 aircraft not yet inspected clean)
+    Previous interval: 1 inspected (normal sample 1)
+
+    Done in this interval: 0 aircraft
+
+    Inspect 3 aircraft:
+    Tail  Hours since  Last inspected  Due         Why
+    N3        1500.00  never           2027-01-30  escalation: not yet inspected clean
+    N1        1000.00  2026-09-01      2027-01-30  escalation: not yet inspected clean
+    N2          10.00  2027-01-04      2027-01-30  escalation: not yet inspected clean
+
+    """
+
+  expect_plan(
+    "--percent 25 --start 2026-11-01 --days 91",
+    ["N1,,", "N2,,", "N3,2026-06-01,"],
+    ["N1,9000", "N2,8000", "N3,1500"],
+    [
+      "N1,2025-03-01,4000,finding", "N1,2025-03-10,4000,clean", "N2,2025-03-10,3000,clean",
+      "N1,2026-09-01,8000,clean", "N2,2027-01-04,7990,finding",
+    ],
+    stdout,
+  )
+}
+
+test "--start and --days are refused alone, or with a bad value" with scenarios {
+  (options, complaint) = each(
+    ("--days 91", "--start and --days go together"),
+    ("--start 2026-11-01", "--start and --days go together"),
+    ("--start 2026-02-30 --days 91", "--start"),
+    ("--start 2026-11-01 --days 0", "--days"),
+    ("--start 2026-11-01 --days -91", "--days"),
+    ("--start 2026-11-01 --days 3661", "--days"),
+    ("--start 2026-11-01 --days 1.5", "--days"),
+    ("--start 9999-12-31 --days 2 --date 9999-12-31", "outside the years 0 to 9999"),
+  )
+
+  with_results("", () => {
+    refused = run_command("fleet hours results --percent 50 {options}")
+    expect refused.exit_code == 2 and refused.stdout == "" and refused.stderr.contains(complaint)
+  })
+}

@@ -1,8 +1,9 @@
 // Words a plan for the engineers who read it.
 import unicode
 import ./plan { Plan }
+import ./progress { Progress, Tally, Visit }
 import ./records { Tail }
-import ./sampler { Finding }
+import ./sampler { Finding, Standing }
 
 pub fn text(week: Plan) -> Text {
   claim result.ends_with("\nInspect {week.sample.size} aircraft:\n{schedule(week)}")
@@ -64,13 +65,20 @@ fn schedule_rows(week: Plan) -> List<List<Text>> {
     invariant rows.size == at + 1
       and every i in 0..at { is_row_of(week, week.sample[i], rows[i + 1]) }
 
-    standing = week.fleet.get(tail) else panic("a sample has only aircraft in the fleet")
-    last: Text = if standing.last_inspected is some(date) { "{date}" } else { "never" }
+    standing = standing_of(week, tail)
     why = reason(week, tail, has_most: standing.hours_since == most)
-    rows.push([tail, "{standing.hours_since}", last, why])
+    rows.push([tail, "{standing.hours_since}", last_inspected(standing), why])
   }
 
   rows
+}
+
+fn standing_of(week: Plan, tail: Tail) -> Standing {
+  week.fleet.get(tail) else panic("a sample has only aircraft in the fleet")
+}
+
+fn last_inspected(standing: Standing) -> Text {
+  if standing.last_inspected is some(date) { "{date}" } else { "never" }
 }
 
 spec fn is_row_of(week: Plan, tail: Tail, row: [Text]) -> Bool {
@@ -106,4 +114,60 @@ fn reason(week: Plan, tail: Tail, has_most: Bool) -> Text {
   why: Text = if has_most { "escalation: {progress}; most hours" } else { "escalation: {progress}" }
   prove why["escalation: ".size] == progress[0]  // This letter tells the two kinds apart.
   why
+}
+
+pub fn interval_text(made: Progress) -> Text {
+  (week, interval) = (made.basis, made.interval)
+  lines: List<Text> = [
+    "Inspection plan on {week.date} for the interval {interval.first} to {interval.last}",
+    "",
+    "Fleet: {week.fleet.size} aircraft",
+    "Required sample: {required_sample(week)}",
+    "Escalation: {escalation_status(week)}",
+    "Previous interval: {previous_status(made.previous)}",
+    "",
+    done_section(made),
+    visits_section(made),
+  ]
+
+  lines.join("\n")
+}
+
+fn previous_status(tally: Tally) -> Text {
+  warning = if tally.inspected < tally.required { ", SHORT" } else { "" }
+  "{tally.inspected} inspected (normal sample {tally.required}){warning}"
+}
+
+fn done_section(made: Progress) -> Text {
+  title = "Done in this interval: {made.done.size} aircraft\n"
+  if made.done.is_empty() { return title }
+  title + unicode.format_table(done_rows(made), [:left])
+}
+
+fn done_rows(made: Progress) -> List<List<Text>> {
+  var rows: List<List<Text>> = [["Tail", "Last inspected"]]
+  for tail in made.done {
+    rows.push([tail, last_inspected(standing_of(made.basis, tail))])
+  }
+
+  rows
+}
+
+fn visits_section(made: Progress) -> Text {
+  if made.to_inspect.is_empty() { return "Nothing left to inspect in this interval.\n" }
+  title = "Inspect {made.to_inspect.size} aircraft:\n"
+  title + unicode.format_table(visit_rows(made), [:left, :right])
+}
+
+fn visit_rows(made: Progress) -> List<List<Text>> {
+  var rows: List<List<Text>> = [["Tail", "Hours since", "Last inspected", "Due", "Why"]]
+  for visit in made.to_inspect { rows.push(visit_row(made.basis, visit)) }
+  rows
+}
+
+fn visit_row(week: Plan, visit: Visit) -> List<Text> {
+  standing = standing_of(week, visit.tail)
+  due: Text = if visit.due < week.date { "{visit.due} OVERDUE" } else { "{visit.due}" }
+  why = reason(week, visit.tail, visit.has_most)
+  [visit.tail, "{standing.hours_since}", last_inspected(standing), due, why]
 }
