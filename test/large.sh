@@ -13,7 +13,7 @@ awk 'BEGIN {
       printf "N%d,%d-%02d-%02d,%d,clean\n", n, 2015 + year, n % 12 + 1, n % 28 + 1, year * 1000 > "results.csv"
   }
 }'
-plan() { "$PROGRAM" fleet.csv hours.csv results.csv --percent 12.5 --date 2027-01-07 > out; }
+plan() { "$PROGRAM" fleet.csv hours.csv results.csv --percent 12.5 --date 2027-01-07 "$@" > out; }
 
 echo 'N7,2020-12-31,5000,finding' >> results.csv
 plan
@@ -44,3 +44,26 @@ awk 'BEGIN {
 plan
 echo 'N1,2025-01-01,4999.98,clean' >> results.csv
 expect_refusal "4999.99 on 2024-01-01 (line 2) to 4999.98 on 2025-01-01 (line 500002)"
+
+# By intervals, aircraft join on thousands of days and there's a finding on each, but none is clean.
+awk 'BEGIN {
+  print "tail,joined" > "fleet.csv"
+  print "tail,date,hours,result" > "results.csv"
+  for (n = 1; n <= 50000; n++) {
+    printf "N%d,%d-%02d-%02d\n", n, 2016 + n % 11, int(n / 11) % 12 + 1, int(n / 132) % 28 + 1 > "fleet.csv"
+    for (year = 1; year <= 10; year++)
+      printf "N%d,%d-%02d-%02d,%d,finding\n", n, 2014 + year, n % 12 + 1, int(n / 12) % 28 + 1, year * 1000 > "results.csv"
+  }
+}'
+plan --start 2026-01-01 --days 730
+test "$(grep -c '^N[0-9].* OVERDUE ' out)" = "$(grep -c ',20\(1.\|2[0-5]\)-' fleet.csv)"
+grep -qx 'Inspect 50000 aircraft:' out
+
+# With no findings, half of the fleet is done, and only the highest-time aircraft is left.
+awk -F, -v OFS=, 'NR > 1 { $4 = "clean" } 1
+  END { for (n = 1; n <= 25000; n++) print "N" n, "2027-01-01", 10000, "clean" }' results.csv > clean.csv
+mv clean.csv results.csv
+plan --start 2026-01-01 --days 730
+grep -qx 'Done in this interval: 25000 aircraft' out
+grep -qx 'Inspect 1 aircraft:' out
+grep -q '^N50000 .* 2027-12-31  most hours since inspection$' out
