@@ -155,13 +155,15 @@ fn Model.printed(self) -> List<Text> {
 }
 
 // Results fall on any day, even before it joined or after it left, and often share one.
-fn draw_airframe(edit rng: random.Rng, id: Int, finding_odds: Int) -> Airframe {
+// The whole fleet is inspected on the day of the campaign, or few escalations would ever close.
+fn draw_airframe(edit rng: random.Rng, id: Int, finding_odds: Int, campaign: Int) -> Airframe {
   joined = if rng.below(2) == 0 { -99 } else { rng.below(today + 1) }
   leaves = id > 0 and rng.below(4) == 0
   left = if leaves { max(joined, rng.below(today + 1)) } else { never_left }
-  days = List.filled_by(rng.below(7), _ => rng.below(today + 1)).sorted()
+  var days = List.filled_by(rng.below(6), _ => Int(rng.below(today + 1)))
+  if joined <= campaign { days.push(campaign) }
   var flown = 0, results = List<Result>()
-  for on in days {
+  for on in days.sorted() {
     flown += rng.below(3)
     results.push(Result { on, hours: flown, is_clean: rng.below(finding_odds) > 0 })
   }
@@ -171,8 +173,10 @@ fn draw_airframe(edit rng: random.Rng, id: Int, finding_odds: Int) -> Airframe {
 
 test "a plan by intervals matches the model" (seed: u32, percent: Percent) {
   var rng = random.new(seed)
-  for finding_odds in [3, 5, 8, 30] {
-    aircraft = List.filled_by(1 + rng.below(5), id => draw_airframe(edit rng, id, finding_odds))
+  for attempt in 0..12 {
+    (finding_odds, campaign) = (3 + attempt, rng.below(today + 1))
+    aircraft =
+      List.filled_by(1 + rng.below(5), id => draw_airframe(edit rng, id, finding_odds, campaign))
     for days in [1, 3, 7] {
       model = Model { aircraft, start: rng.below(40) - 20, days, percent }
       expect model.printed() == model.lines()
