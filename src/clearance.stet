@@ -90,6 +90,14 @@ fn confirms_reinspections(week: Records, day: Date) -> Bool {
 
 // Each aircraft's latest clean inspection, up to and including `day`.
 pub fn last_clean_dates(week: Records, day: Date) -> Map<Tail, Date> {
+  claim every tail: Tail {
+    every since: Date {
+      (result.get(tail) is some(last) and since < last) == any done in week.inspections {
+        done.tail == tail and done.result == :clean and since < done.date <= day
+      }
+    }
+  }
+
   var last_clean = Map<Tail, Date>()
   for at, done in week.inspections {
     invariant every tail: Tail {

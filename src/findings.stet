@@ -32,7 +32,7 @@ pub spec fn awaits(week: Records, found_on: Date, awaiting: Set<Tail>) -> Bool {
   }
 }
 
-spec fn is_clean_since(results: [Inspection], tail: Tail, found_on: Date) -> Bool {
+pub spec fn is_clean_since(results: [Inspection], tail: Tail, found_on: Date) -> Bool {
   any done in results {
     done.tail == tail and done.result == :clean and found_on < done.date
   }

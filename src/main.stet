@@ -60,15 +60,24 @@ fn run(options: Options) {
   claim io.write_stdout.calls.size <= 1
   claim if succeeds { io.write_stdout returned _ }
   claim before io.write_stdout(printed) {
-    any Plan.make(week, percent) returned checked {
-      printed == report.text(checked).bytes
-        and percent == options.percent
-        and any Records.read(date, fleet, hours, results) returned loaded {
-          identical(loaded, week)
-            and (options.date == date or options.date is none and today returned date)
-            and read(options.fleet) returned fleet
-            and read(options.hours) returned hours
-            and read(options.results) returned results
+    any Records.read(date, fleet, hours, results) returned loaded {
+      (options.date == date or options.date is none and today returned date)
+        and read(options.fleet) returned fleet
+        and read(options.hours) returned hours
+        and read(options.results) returned results
+        and if options.start is some(start) and options.days is some(days) {
+          any Progress.make(week, percent, interval) returned made {
+            printed == report.interval_text(made).bytes
+              and identical(loaded, week)
+              and percent == options.percent
+              and Interval.holding(date, start, days) == interval
+          }
+        } else {
+          any Plan.make(week, percent) returned checked {
+            printed == report.text(checked).bytes
+              and identical(loaded, week)
+              and percent == options.percent
+          }
         }
     }
   }

@@ -124,7 +124,7 @@ pub fn Plan.make(week: Records, percent: Percent) -> Plan {
 }
 
 // The records bear out each thing that the escalation says.
-spec fn is_true_escalation(week: Records, escalation: Escalation) -> Bool {
+pub spec fn is_true_escalation(week: Records, escalation: Escalation) -> Bool {
   match escalation {
     :no_findings => every done in week.inspections { done.result == :clean }
     :open(finding, awaiting) =>

@@ -2,9 +2,11 @@
 // Plan, whose sample gives no credit for what's done, and so has enough aircraft to choose from.
 import time { Date }
 import ./arrears
+import ./findings
 import ./interval { Interval }
 import ./plan { Percent, Plan }
 import ./records { Aircraft, Records, Tail }
+import ./sampler { Escalation }
 import ./standings
 
 // `has_most` is for a highest-time aircraft that has no result in this interval.
@@ -20,12 +22,75 @@ pub type Progress {
   pub readonly done: List<Tail>,
   pub readonly to_inspect: List<Visit>,
 }
+  // No aircraft is in the sample twice, or is both done and to inspect, and each is in the fleet.
+  claim @done.all_distinct(tail => tail) and @to_inspect.all_distinct(visit => visit.tail)
+  claim every tail in @done { @basis.fleet.has(tail) }
+  claim every visit in @to_inspect { @basis.fleet.has(visit.tail) and not @done.has(visit.tail) }
+
+  // The sample is at least the required percentage of the fleet.
+  claim (@done.size + @to_inspect.size) * 10_000 >= @basis.percent.units * @basis.fleet.size
+
+spec fn Progress.has(self, tail: Tail) -> Bool {
+  @done.has(tail) or any visit in @to_inspect { visit.tail == tail }
+}
+
+// It's in the fleet and has a result in this interval. While an escalation is open, that has to be
+// on a later day than every finding, which also means that it's clean.
+spec fn earns_credit(week: Records, escalation: Escalation, first: Date, tail: Tail) -> Bool {
+  week.is_in_fleet(tail) and any done in week.inspections {
+    done.tail == tail
+      and first <= done.date
+      and if escalation is :open(_, _) {
+        done.result == :clean and every found in week.inspections {
+          if found.result == :finding { found.date < done.date }
+        }
+      }
+  }
+}
+
+// It was already in the fleet at a finding before `first`, and has had no clean result since.
+spec fn is_late(week: Records, first: Date, tail: Tail) -> Bool {
+  week.is_in_fleet(tail) and any found in week.inspections {
+    found.result == :finding
+      and found.date < first
+      and not (week.aircraft.get(tail)?.joined is some(joined) and found.date < joined)
+      and not findings.is_clean_since(week.inspections, tail, found.date)
+  }
+}
 
 pub fn Progress.make(week: Records, percent: Percent, interval: Interval) -> Progress {
   require interval.first <= week.date <= interval.last
+  claim if succeeds {
+    result.interval == interval and Plan.make(week, percent) returned result.basis
+  }
+
+  claim if succeeds {
+    every tail: Tail {
+      result.done.has(tail) == earns_credit(week, result.basis.escalation, interval.first, tail)
+    }
+  }
+
+  claim if succeeds {
+    every tail: Tail {
+      if standings.is_highest_time(week, interval.first, tail) { result.has(tail) }
+    }
+  }
+
+  claim if succeeds and result.basis.escalation is :open(_, _) {
+    every tail: Tail { result.has(tail) == week.is_in_fleet(tail) }
+  }
+
+  // Whatever the sampler says, an escalation can't overrun its interval without a word.
+  claim if succeeds {
+    every tail: Tail {
+      if is_late(week, interval.first, tail) {
+        any visit in result.to_inspect { visit.tail == tail and visit.due < week.date }
+      }
+    }
+  }
 
   basis = Plan.make(week, percent)
-  done = basis.fleet.keys().filter(tail => is_done(basis, interval, tail)).sorted()
+  done = list_done(basis, interval)
   highest = standings.highest_time(week, interval.first)
   owed = if basis.escalation is :open(_, awaiting) {
     arrears.owed_since(week, awaiting, basis.joined_in_escalation)
@@ -33,13 +98,32 @@ pub fn Progress.make(week: Records, percent: Percent, interval: Interval) -> Pro
     Map<Tail, Date>()
   }
 
-  visits = choose(basis, interval, done, highest).map(tail => {
-    due = if owed.get(tail) is some(since) { interval.deadline_for(since) } else { interval.last }
-    Visit { tail, due, has_most: highest.has(tail) and not was_inspected(basis, interval, tail) }
-  })
+  chosen = choose(basis, interval, done, highest)
+  to_inspect = schedule(basis, interval, chosen, highest, owed)
+  prove every tail: Tail {
+    done.has(tail) == earns_credit(week, basis.escalation, interval.first, tail)
+  } by {
+    credit_is_earned(week, basis, interval, tail)
+  }
 
-  // The sort is stable, so aircraft that are due together stay in the sample's order.
-  to_inspect = visits.sorted_by(visit => visit.due)
+  prove every tail in highest { done.has(tail) or chosen.has(tail) } by {
+    highest_time_is_sampled(week, basis, interval, tail)
+  }
+
+  prove every tail: Tail {
+    if is_late(week, interval.first, tail) {
+      chosen.has(tail) and owed.get(tail) is some(since) and since < interval.first
+    }
+  } by {
+    late_is_awaited(week, basis, interval.first, tail)
+  }
+
+  prove if basis.escalation is :open(_, _) {
+    every tail: Tail {
+      week.is_in_fleet(tail) == (done.has(tail) or chosen.has(tail))
+    }
+  }
+
   Progress { basis, interval, previous: tally_previous(week, percent, interval), done, to_inspect }
 }
 
@@ -54,18 +138,65 @@ fn is_done(basis: Plan, interval: Interval, tail: Tail) -> Bool {
     and not (basis.escalation is :open(_, awaiting) and awaiting.has(tail))
 }
 
+fn list_done(basis: Plan, interval: Interval) -> List<Tail> {
+  claim result.all_distinct(tail => tail)
+  claim every tail: Tail { result.has(tail) == is_done(basis, interval, tail) }
+
+  basis.fleet.keys().filter(tail => is_done(basis, interval, tail)).sorted()
+}
+
 // The aircraft that are left to inspect, from the most hours since inspection down.
 fn choose(basis: Plan, interval: Interval, done: [Tail], highest: Set<Tail>) -> List<Tail> {
+  proved require every tail in basis.sample { done.has(tail) == is_done(basis, interval, tail) }
+  claim result.all_distinct(tail => tail)
+  claim every tail in result { basis.sample.has(tail) and not done.has(tail) }
+  claim every tail in basis.sample {
+    if basis.escalation is :open(_, _) or highest.has(tail) { done.has(tail) or result.has(tail) }
+  }
+
+  claim (done.size + result.size) * 10_000 >= basis.percent.units * basis.fleet.size
+
   size = plan.required_size(basis.percent, basis.fleet.size)
   var chosen = List<Tail>()
-  for tail in basis.sample {
+  for at, tail in basis.sample {
+    invariant done.size + chosen.size >= size
+      or chosen.size + basis.sample[..at].count(seen => done.has(seen)) == at
+
     if is_done(basis, interval, tail) { continue }
     if basis.escalation is :open(_, _) or highest.has(tail) or done.size + chosen.size < size {
       chosen.push(tail)
     }
   }
 
+  proof pigeonhole(basis.sample.filter(tail => done.has(tail)), tail => tail, done)
   chosen
+}
+
+fn schedule(
+  basis: Plan,
+  interval: Interval,
+  chosen: [Tail],
+  highest: Set<Tail>,
+  owed: Map<Tail, Date>,
+) -> List<Visit> {
+  claim result.size == chosen.size
+  claim if chosen.all_distinct(tail => tail) { result.all_distinct(visit => visit.tail) }
+  claim every visit in result { chosen.has(visit.tail) }
+  claim every tail in chosen {
+    any visit in result {
+      visit.tail == tail
+        and (visit.due < interval.first)
+          == (owed.get(tail) is some(since) and since < interval.first)
+    }
+  }
+
+  visits = chosen.map(tail => {
+    due = if owed.get(tail) is some(since) { interval.deadline_for(since) } else { interval.last }
+    Visit { tail, due, has_most: highest.has(tail) and not was_inspected(basis, interval, tail) }
+  })
+
+  // The sort is stable, so aircraft that are due together stay in the sample's order.
+  visits.sorted_by(visit => visit.due)
 }
 
 fn tally_previous(week: Records, percent: Percent, interval: Interval) -> Tally {
@@ -82,4 +213,37 @@ fn tally_previous(week: Records, percent: Percent, interval: Interval) -> Tally 
 fn was_in_fleet_before(aircraft: Aircraft, first: Date) -> Bool {
   not (aircraft.joined is some(joined) and first <= joined)
     and not (aircraft.left is some(left) and left < first)
+}
+
+// What the lemmas below need to know of a checked Plan.
+spec fn is_plan_of(week: Records, basis: Plan) -> Bool {
+  (every tail: Tail { basis.fleet.has(tail) == week.is_in_fleet(tail) })
+    and (every tail, standing in basis.fleet { standings.is_true(week, tail, standing) })
+    and plan.is_true_escalation(week, basis.escalation)
+}
+
+proof fn credit_is_earned(week: Records, basis: Plan, interval: Interval, tail: Tail) {
+  require is_plan_of(week, basis)
+  claim is_done(basis, interval, tail) == earns_credit(week, basis.escalation, interval.first, tail)
+}
+
+// Until it's inspected in the interval, a highest-time aircraft also has the most hours today.
+proof fn highest_time_is_sampled(week: Records, basis: Plan, interval: Interval, tail: Tail) {
+  require is_plan_of(week, basis), standings.is_highest_time(week, interval.first, tail)
+  claim is_done(basis, interval, tail) or basis.sample.has(tail)
+
+  prove every each, standing in basis.fleet {
+    standing.hours_since.units <= standings.hours_since_before(week, interval.first, each)
+      and (was_inspected(basis, interval, each)
+        or standing.hours_since.units == standings.hours_since_before(week, interval.first, each))
+  } by {
+    standings.compares_counts(week, interval.first, each, standing)
+  }
+}
+
+proof fn late_is_awaited(week: Records, basis: Plan, first: Date, tail: Tail) {
+  require is_plan_of(week, basis)
+  claim if is_late(week, first, tail) {
+    basis.escalation is :open(_, awaiting) and awaiting.has(tail)
+  }
 }

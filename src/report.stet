@@ -117,6 +117,8 @@ fn reason(week: Plan, tail: Tail, has_most: Bool) -> Text {
 }
 
 pub fn interval_text(made: Progress) -> Text {
+  claim result.ends_with("\n{done_section(made)}\n{visits_section(made)}")
+
   (week, interval) = (made.basis, made.interval)
   lines: List<Text> = [
     "Inspection plan on {week.date} for the interval {interval.first} to {interval.last}",
@@ -139,12 +141,17 @@ fn previous_status(tally: Tally) -> Text {
 }
 
 fn done_section(made: Progress) -> Text {
+  claim made.done.is_empty() or result.ends_with(unicode.format_table(done_rows(made), [:left]))
+
   title = "Done in this interval: {made.done.size} aircraft\n"
   if made.done.is_empty() { return title }
   title + unicode.format_table(done_rows(made), [:left])
 }
 
 fn done_rows(made: Progress) -> List<List<Text>> {
+  claim result.size == made.done.size + 1
+  claim every at, tail in made.done { result[at + 1].first() == tail }
+
   var rows: List<List<Text>> = [["Tail", "Last inspected"]]
   for tail in made.done {
     rows.push([tail, last_inspected(standing_of(made.basis, tail))])
@@ -154,18 +161,36 @@ fn done_rows(made: Progress) -> List<List<Text>> {
 }
 
 fn visits_section(made: Progress) -> Text {
+  claim made.to_inspect.is_empty()
+    or result.ends_with(unicode.format_table(visit_rows(made), [:left, :right]))
+
   if made.to_inspect.is_empty() { return "Nothing left to inspect in this interval.\n" }
   title = "Inspect {made.to_inspect.size} aircraft:\n"
   title + unicode.format_table(visit_rows(made), [:left, :right])
 }
 
 fn visit_rows(made: Progress) -> List<List<Text>> {
+  claim result.size == made.to_inspect.size + 1
+  claim every at, visit in made.to_inspect { shows_visit(made.basis, visit, result[at + 1]) }
+
   var rows: List<List<Text>> = [["Tail", "Hours since", "Last inspected", "Due", "Why"]]
   for visit in made.to_inspect { rows.push(visit_row(made.basis, visit)) }
   rows
 }
 
+spec fn shows_visit(week: Plan, visit: Visit, row: [Text]) -> Bool {
+  row.size == 5
+    and row[0] == visit.tail
+    and if visit.due < week.date {
+      row[3] == "{visit.due} OVERDUE"
+    } else {
+      row[3] == "{visit.due}"
+    }
+}
+
 fn visit_row(week: Plan, visit: Visit) -> List<Text> {
+  claim shows_visit(week, visit, result)
+
   standing = standing_of(week, visit.tail)
   due: Text = if visit.due < week.date { "{visit.due} OVERDUE" } else { "{visit.due}" }
   why = reason(week, visit.tail, visit.has_most)

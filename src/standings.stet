@@ -74,27 +74,88 @@ pub proof fn counts_hours_since(week: Records, tail: Tail, standing: Standing) {
   claim standing.hours_since.units == hours_since(week, tail)
 }
 
-// The aircraft in the fleet with the most hours now since their last inspection before `first`.
+// No aircraft in the fleet has more hours now since its last inspection before `first`.
+pub spec fn is_highest_time(week: Records, first: Date, tail: Tail) -> Bool {
+  week.is_in_fleet(tail) and every other: Tail {
+    if week.is_in_fleet(other) {
+      hours_since_before(week, first, other) <= hours_since_before(week, first, tail)
+    }
+  }
+}
+
+pub spec fn hours_since_before(week: Records, first: Date, tail: Tail) -> Int {
+  (week.hours.get(tail) else 0).units - most_hours_before(week.inspections, first, tail)
+}
+
+spec fn most_hours_before(results: [Inspection], first: Date, tail: Tail) -> Int {
+  claim result >= 0
+  claim every done in results {
+    if done.tail == tail and done.date < first { done.hours.units <= result }
+  }
+
+  claim result == 0 or any done in results {
+    done.tail == tail and done.date < first and done.hours.units == result
+  }
+
+  earlier = results.filter(done => done.tail == tail and done.date < first)
+  earlier.map(done => done.hours.units).max() else 0
+}
+
+// Until an aircraft is inspected in the interval, both counts of its hours are the same.
+pub proof fn compares_counts(week: Records, first: Date, tail: Tail, standing: Standing) {
+  require is_true(week, tail, standing)
+  claim standing.hours_since.units <= hours_since_before(week, first, tail)
+  claim (standing.last_inspected is some(last) and first <= last)
+    or standing.hours_since.units == hours_since_before(week, first, tail)
+}
+
 pub fn highest_time(week: Records, first: Date) -> Set<Tail> {
+  claim every tail: Tail { result.has(tail) == is_highest_time(week, first, tail) }
+
   inspected_at = hours_inspected_before(week, first)
-  fleet = week.fleet().keys()
-  most = fleet.map(tail => flown_since(week, inspected_at, tail)).max()
-  Set.of(fleet.filter(tail => flown_since(week, inspected_at, tail) == most))
+  var flown = Map<Tail, Int>()
+  for tail in week.fleet() {
+    total = week.hours.get(tail) else panic("every aircraft in the fleet has hours")
+    flown[tail] = total.units - (inspected_at.get(tail) else 0).units
+  }
+
+  prove every tail: Tail { flown.has(tail) == week.is_in_fleet(tail) }
+  prove every tail, hours in flown { hours == hours_since_before(week, first, tail) }
+  tied_for_most(flown)
+}
+
+fn tied_for_most(flown: Map<Tail, Int>) -> Set<Tail> {
+  claim every tail: Tail {
+    result.has(tail)
+      == (flown.get(tail) is some(hours) and every _, other in flown { other <= hours })
+  }
+
+  most = flown.values().max()
+  var tied = Set<Tail>()
+  for tail, hours in flown {
+    if hours == most { tied.add(tail) }
+  }
+
+  tied
 }
 
 // Each aircraft's hours at its last inspection before `first`, which are the most of any of those.
 fn hours_inspected_before(week: Records, first: Date) -> Map<Tail, Hours> {
+  claim every tail: Tail {
+    (result.get(tail) else 0).units == most_hours_before(week.inspections, first, tail)
+  }
+
   var inspected_at = Map<Tail, Hours>()
-  for done in week.inspections {
+  for at, done in week.inspections {
+    invariant every tail: Tail {
+      (inspected_at.get(tail) else 0).units
+        == most_hours_before(week.inspections[..at], first, tail)
+    }
+
     if done.date >= first { continue }
     edit most = inspected_at.get_or_insert(done.tail, 0)
     if done.hours > most { most = done.hours }
   }
 
   inspected_at
-}
-
-fn flown_since(week: Records, inspected_at: Map<Tail, Hours>, tail: Tail) -> Int {
-  flown = week.hours.get(tail) else panic("every aircraft in the fleet has hours")
-  flown.units - (inspected_at.get(tail) else 0).units
 }
