@@ -5,7 +5,7 @@
 mod stet;
 
 use std::cmp::Reverse;
-use std::collections::{BTreeMap, BTreeSet, HashSet};
+use std::collections::{BTreeMap, BTreeSet, HashMap};
 use stet::{Aircraft, Escalation, Finding, Hours, Inspection, Outcome, Standing, TimeDate};
 
 pub struct Sampler {
@@ -90,16 +90,24 @@ enum Event {
     Leaves,
 }
 
+#[derive(Clone, Default)]
+struct Airframe {
+    is_in_fleet: bool,
+    has_left: bool,
+    /// How many findings there had been, on any aircraft, when it was last inspected clean.
+    findings_answered: usize,
+}
+
 /// The escalation as it stood at the end of a day. An aircraft is its position in the fleet list.
 #[derive(Default)]
 struct Replay {
-    fleet: HashSet<usize>,
-    departed: HashSet<usize>,
-    /// These have been inspected clean since the day of the latest finding, in the fleet or not.
-    clean: HashSet<usize>,
-    clean_in_fleet: HashSet<usize>,
+    airframes: Vec<Airframe>,
+    findings: usize,
+    fleet_size: usize,
+    /// How many in the fleet have had no clean inspection since the day of the latest finding.
+    awaited: usize,
     /// These haven't left, and have had no clean inspection since a finding of their own.
-    suspects: HashSet<usize>,
+    suspects: BTreeSet<usize>,
     is_open: bool,
     cleared_on: Option<TimeDate>,
     joined_in_escalation: BTreeSet<String>,
@@ -109,8 +117,9 @@ impl Replay {
     /// Each day is judged by the fleet as it was then, so that an aircraft that joins later doesn't
     /// reopen an escalation that has closed, unless it brings a finding of its own.
     fn of(aircraft: &[Aircraft], histories: &BTreeMap<&str, Vec<&Inspection>>) -> Replay {
-        let mut replay = Replay::default();
-        let mut days: BTreeMap<TimeDate, Vec<(Event, usize)>> = BTreeMap::new();
+        let airframes = vec![Airframe::default(); aircraft.len()];
+        let mut replay = Replay { airframes, ..Replay::default() };
+        let mut days: HashMap<TimeDate, Vec<(Event, usize)>> = HashMap::new();
         for (id, each) in aircraft.iter().enumerate() {
             let mut add = |day, event| days.entry(day).or_default().push((event, id));
             match each.joined {
@@ -128,7 +137,7 @@ impl Replay {
             }
         }
 
-        for (day, mut events) in days {
+        for (day, mut events) in BTreeMap::from_iter(days) {
             events.sort_unstable();
             for &(event, id) in &events {
                 replay.apply(event, id);
@@ -148,40 +157,43 @@ impl Replay {
     }
 
     fn apply(&mut self, event: Event, id: usize) {
+        let was_awaited = self.awaits(id);
+        let airframe = &mut self.airframes[id];
         match event {
             Event::Joins => {
-                self.fleet.insert(id);
-                if self.clean.contains(&id) {
-                    self.clean_in_fleet.insert(id);
-                }
+                airframe.is_in_fleet = true;
+                self.fleet_size += 1;
+                self.awaited += usize::from(self.awaits(id));
             }
             Event::Clean => {
+                airframe.findings_answered = self.findings;
+                self.awaited -= usize::from(was_awaited);
                 self.suspects.remove(&id);
-                if self.clean.insert(id) && self.fleet.contains(&id) {
-                    self.clean_in_fleet.insert(id);
-                }
             }
             Event::Finding => {
                 self.is_open = true;
-                self.clean = HashSet::new();
-                self.clean_in_fleet = HashSet::new();
-                if !self.departed.contains(&id) {
+                self.findings += 1;
+                self.awaited = self.fleet_size;
+                if !airframe.has_left {
                     self.suspects.insert(id);
                 }
             }
             Event::Leaves => {
-                self.departed.insert(id);
-                self.fleet.remove(&id);
-                self.clean_in_fleet.remove(&id);
+                airframe.is_in_fleet = false;
+                airframe.has_left = true;
+                self.fleet_size -= 1;
+                self.awaited -= usize::from(was_awaited);
                 self.suspects.remove(&id);
             }
         }
     }
 
+    fn awaits(&self, id: usize) -> bool {
+        self.airframes[id].is_in_fleet && self.airframes[id].findings_answered < self.findings
+    }
+
     fn is_fleet_clean(&self) -> bool {
-        !self.fleet.is_empty()
-            && self.clean_in_fleet.len() == self.fleet.len()
-            && self.suspects.is_empty()
+        self.fleet_size > 0 && self.awaited == 0 && self.suspects.is_empty()
     }
 
     /// `finding` is the latest one.
@@ -189,8 +201,8 @@ impl Replay {
         match self.cleared_on {
             Some(cleared_on) if !self.is_open => Escalation::Closed { finding, cleared_on },
             _ => {
-                let awaited = self.fleet.difference(&self.clean);
-                let awaiting = awaited.map(|&id| aircraft[id].tail.clone()).collect();
+                let awaited = (0..aircraft.len()).filter(|&id| self.awaits(id));
+                let awaiting = awaited.map(|id| aircraft[id].tail.clone()).collect();
                 Escalation::Open { finding, awaiting }
             }
         }
