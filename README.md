@@ -25,6 +25,29 @@ N101FA      1590.50  2026-06-04      next by hours, to fill the sample
 
 `--date` is today unless you give it. A run plans one kind of inspection, so keep a results file for each. It changes no files.
 
+### Planning by intervals
+If you plan more often than you sample, add `--start DATE --days N`. Intervals are N days long (1 to 3660) and run back to back, before and after DATE, which is the first day of one. The plan covers the one that holds the planning date, and gives credit for what's already done in it. With `--start 2026-11-01 --days 91`, the example gives:
+
+```
+Inspection plan on 2027-01-07 for the interval 2026-11-01 to 2027-01-30
+
+Fleet: 5 aircraft
+Required sample: 2 (25% of the fleet, rounded up)
+Escalation: none open (latest finding on 2026-06-02, on N103FA; fleet cleared on 2026-06-09)
+Previous interval: 0 inspected (normal sample 2), SHORT
+
+Done in this interval: 1 aircraft
+Tail    Last inspected
+N102FA  2026-12-14
+
+Inspect 1 aircraft:
+Tail    Hours since  Last inspected  Due         Why
+N105FA      1620.00  2026-06-08      2027-01-30  next by hours, to fill the sample
+```
+
+The highest-time aircraft are those with the most hours now since their last inspection before this interval, so inspecting one doesn't promote the next. Here that's N102FA, which is done. An aircraft that an escalation awaits is due at the end of the interval of the earliest finding that it hasn't answered, and is marked OVERDUE after that.
+
+### The files
 | File | Columns | |
 |-|-|-|
 | Fleet list | `tail`, and optionally `joined` and `left` | When an aircraft leaves, keep its row and fill in `left`. Give a new one its `joined` date, or it reopens the last escalation. |
@@ -38,7 +61,8 @@ Check your exports for two things that the planner can't see:
 - **A file that was cut short can pass for a whole one.** The plan then misses the findings that were cut off, or believes 70 hours where 7000 were meant.
 - **A heading such as "date left" is ignored,** like any other extra column. Unless it's `left`, an aircraft that has left and still has hours can take a place in the sample.
 
-The exit code is 0 for a plan, with or without an escalation, 1 for bad records, 2 for a bad option or a file that can't be read, and 3 if the output was lost. 4 and 101 mean a fault in the program, such as a wrong answer from the Rust.
+### Exit codes
+The exit code is 0 for a plan, even one that's escalated, short or overdue, 1 for bad records, 2 for a bad option or a file that can't be read, and 3 if the output was lost. 4 and 101 mean a fault in the program, such as a wrong answer from the Rust.
 
 ## What's proved
 ### The records
@@ -70,7 +94,20 @@ It's also **proved** that the required size is exactly the percentage, rounded u
 
 These are **only tested**, against models on generated histories: that the Rust's answers pass the checks; that the rest of the sample goes by hours, in order, and is no larger than it has to be; and that an escalation closes on the first day that it can, and isn't reopened by an aircraft that joins later with no finding outstanding.
 
+### A plan by intervals
+This starts from the plan above, with all of its checks, and then gives credit for what's done. Its sample is the aircraft done plus those to inspect. It's **proved** that, in any such plan:
+
+- The interval holds the planning date, is as long as `--days`, and starts a whole number of intervals from `--start`.
+- An aircraft is done just when it's in the fleet and has a result in this interval. While an escalation is open, that result has to be clean, and on a later day than every finding.
+- No aircraft is in the sample twice, or is both done and to inspect, and each is in the fleet.
+- The sample has every highest-time aircraft, is at least the required percentage of the fleet, and is the whole fleet while an escalation is open.
+- An aircraft in the fleet is listed as overdue if it has had no clean result since a finding in an earlier interval, when it was already in the fleet.
+
+These are **only tested**, against a model on generated histories: the exact due dates, and that no other aircraft is wrongly overdue; which aircraft fill the sample, and that there are no more than it needs; the order of both tables; and the previous interval's figures. Whether an escalation was open on the day that an aircraft joined is taken on the Rust's word, and is only tested too.
+
 ### What's printed
-It's **proved** that a run prints nothing to standard output but the help or one checked plan, made from the files, date and percentage that it was given. The plan ends with a count of the sample and a table of it, which has one row for each aircraft, in order, and no others below its heading. Each row has that aircraft's hours since inspection and its last inspection. Its reason mentions the most hours, an escalation or that it's not yet inspected clean just when that's so.
+It's **proved** that a run prints nothing to standard output but the help or one checked plan, made from the files, date, percentage and intervals that it was given. Without intervals, the plan ends with a count of the sample and a table of it, which has one row for each aircraft, in order, and no others below its heading. Each row has that aircraft's hours since inspection and its last inspection. Its reason mentions the most hours, an escalation or that it's not yet inspected clean just when that's so.
+
+For a plan by intervals, it's **proved** that each table has one row for each of its aircraft and no others, and that a row to inspect gives its due date, followed by OVERDUE just when that's before the planning date. Its other cells and lines are **only tested**.
 
 The proof stops at the table's cells, which a library lays out. These are **only tested**: that the tail numbers read back from the printed table, and that the escalation's line is right, both on generated plans; and by examples, the other lines above the table, today's date and the exit codes.
