@@ -1,7 +1,8 @@
 # Notes
 
 ## Open questions
-- **Does a clean result from before an aircraft joined, or on its joining day, answer an earlier finding when its due date is worked out?** Yes, as it does for the escalation. Counting a finding "as of its joining day" only moves the due date. The alternative is to ask for a clean result after the joining day, which could make such an aircraft overdue after the next finding.
+- **May `--away` pass over an aircraft that rules 1, 2, 4 and 8 require?** The ticket says that an aircraft that's away is passed over, and doesn't mention those rules, so they win. It's still listed if it's a highest-time aircraft, if an escalation is open, or if too few others are left to fill the sample. So a plan can still name aircraft that can't be had. Passing over them would need SPEC.md to change.
+- **If a highest-time aircraft is away, should a spare be listed as well?** None is: it keeps its place in the sample, so there's no place to fill. If it stays away, the interval can still end short. The alternative is to list the next by hours too, which makes the sample larger than required.
 
 ## Rules that must always hold
 1. The aircraft with the most hours since its last inspection is always in the sample. In a plan by intervals, that means each highest-time aircraft.
@@ -12,13 +13,15 @@
 6. No plan is made from results in which an aircraft's hours go down from one date to a later one.
 7. An aircraft is shown as done only if a result on record earns it, and never as both done and to inspect.
 8. An aircraft in the fleet that has no clean result since a finding in an earlier interval, when it was already in the fleet, is always shown as overdue.
+9. Being away never counts as an inspection: it makes no aircraft done, and changes no hours since or last inspection.
+10. The "Away" line names just the aircraft given, each once.
 
 In a plan by intervals, the sample is the aircraft done plus those listed to inspect, and it's the whole fleet while an escalation is open.
 
 ## Other rules
 - An aircraft that's never been inspected counts all of its hours. An inspection with a finding resets the count, as a clean one does. If its latest date has several results, the count starts from the most hours.
 - If several aircraft tie for the most hours, all of them are sampled, even if that's more than the required size, and even if they tie at zero.
-- The rest of the sample goes by hours since inspection. A tie there goes by tail number, in alphabetical order.
+- The rest of the sample goes by hours since inspection, passing over aircraft that are away. A tie there goes by tail number, in alphabetical order.
 - Without `--start` and `--days`, the planner doesn't know how long an interval is. It plans the one that starts on the planning date, and prints no due date. So a finding reaches the schedule at the next run: run it again as soon as there's one.
 - While an escalation is open, an aircraft that's already been inspected clean is scheduled again, unless it's done in this interval. The plan shows which ones the escalation still waits for.
 - A second finding starts the escalation over. Only clean inspections after the latest finding count.
@@ -46,10 +49,20 @@ In a plan by intervals, the sample is the aircraft done plus those listed to ins
 - `--start DATE --days N` gives intervals of N days (1 to 3660) that run back to back, before and after DATE, which is the first day of one. The plan covers the one that holds the planning date.
 - One option without the other, or a bad value, exits with 2. So does an interval that runs outside the years 0 to 9999, whose dates can't be written. A plan exits with 0, even if it's short or overdue.
 - The highest-time aircraft are those with the most hours now since their last inspection before this interval, or in all if there's none. So inspecting one doesn't promote the next.
-- With no escalation open, an aircraft in the fleet is done if it has any result in this interval, and counts once. Each highest-time aircraft that isn't done is listed, even if enough others are. Then others that aren't done are listed, by hours since inspection, until the sample reaches the required size.
+- With no escalation open, an aircraft in the fleet is done if it has any result in this interval, and counts once. Each highest-time aircraft that isn't done is listed, even if enough others are. Then others that aren't done are listed, by hours since inspection and passing over any that are away, until the sample reaches the required size.
 - With an escalation open, an aircraft is done only by a clean result that's in this interval and on a later day than the latest finding. All the others are listed.
 - An aircraft that the escalation awaits goes by the earliest finding, on any aircraft, after whose day it has no clean result. It's due on the last day of that finding's interval. Any other that's listed is due on this interval's last day.
 - For that, a finding from before the aircraft joined counts as of its joining day, and only if an escalation was open at the end of that day. That's judged by the records as they are now, so it may have been held open by an aircraft that had yet to join.
+- A clean result from before an aircraft joined, or on its joining day, answers an earlier finding when its due date is worked out, as it does for the escalation.
 - "Previous interval" takes the fleet on that interval's last day. It gives how many of those had any result in that interval, and the percentage of that fleet, rounded up. It ends with ", SHORT" if the first is less.
 - Aircraft done go by tail number. Aircraft to inspect go by due date, then most hours since inspection, then tail number. A due date before the planning date is followed by " OVERDUE".
 - "Most hours" is said only of a highest-time aircraft with no result in this interval.
+
+### Aircraft that are away
+- `--away TAIL` may be given many times, with or without intervals. Case is ignored, and a tail number that's given twice counts once.
+- An aircraft that's away is passed over, and the next by hours takes its place, with the usual row.
+- It's still listed, and counts toward the sample, if it has or ties for the most hours (by intervals, if it's a highest-time aircraft), or if an escalation is open. Its row, due date and place in the table are as usual.
+- If the aircraft that aren't away can't fill the sample, those that are away make up just the shortfall, most hours first.
+- One that's done in this interval stays done, and still counts.
+- A line such as "Away: N10, N2" ends the block that begins with "Fleet", whose other lines don't change. It has every aircraft given, listed or not, in capitals and in alphabetical order. Without the option, there's no such line.
+- A value that isn't the tail number of an aircraft in the fleet now exits with 2, and prints no plan. The message names the first such value, in capitals. Bad records come first, and exit with 1.
