@@ -1,7 +1,9 @@
 import time { Date }
-import ./records { Records }
+import ./records { Records, Tail }
 
 pub fn day(text: Str) -> Date { Date.read(text) else panic("a test's dates are valid") }
+
+pub fn tails_of(text: Str) -> Set<Tail> { Set.of(text.words().map(tail => Tail(tail))) }
 
 // Reads these rows, below each file's usual header, for a plan on 2027-01-07.
 pub fn records_of(fleet: [Str], hours: [Str], results: [Str]) -> Records {

@@ -2,6 +2,7 @@
 // does. clearance.tests works back from the latest finding instead.
 import ./helpers { day, records_of }
 import ./plan { Percent, Plan }
+import ./records { Tail }
 
 // With few aircraft and few hours, ties and cleared fleets are common.
 type Id = Int where 0 <= it <= 3
@@ -63,19 +64,19 @@ fn Model.apply(edit self, event: Event) {
   }
 }
 
-fn Model.sample(self, percent: Percent) -> List<Text> {
+fn Model.sample(self, percent: Percent, away: [Int] = []) -> List<Text> {
   ranked = @fleet().sorted_by(id => -@aircraft[id].since)
-  var sample = List<Text>()
-  for id in ranked {
+  most = @aircraft[ranked[0]].since
+  var sample = List<Int>()
+  for id in ranked.sorted_by(id => away.has(id) and @aircraft[id].since < most) {
     is_short = sample.size * 10_000 < percent.units * ranked.size
-    has_most = @aircraft[id].since == @aircraft[ranked[0]].since
-    if @is_escalated or is_short or has_most { sample.push("N{id}") }
+    if @is_escalated or is_short or @aircraft[id].since == most { sample.push(id) }
   }
 
-  sample
+  ranked.filter(id => sample.has(id)).map(id => "N{id}")
 }
 
-fn Model.check(self, percent: Percent, is_reversed: Bool) {
+fn Model.check(self, percent: Percent, is_reversed: Bool, is_away: [Bool; 10]) {
   var fleet = List<Text>(), hours = List<Text>()
   for id, airframe in @aircraft {
     fleet.push("N{id},{airframe.joined},{airframe.left}")
@@ -95,14 +96,24 @@ fn Model.check(self, percent: Percent, is_reversed: Bool) {
     expect awaiting.keys()
       == @fleet().filter(id => not @clean_since_finding.has(id)).map(id => "N{id}")
   }
+
+  away = @fleet().filter(id => is_away[id])
+  passing_over = Plan.make(week, percent, Set.of(away.map(id => Tail("N{id}"))))
+  expect passing_over.sample == @sample(percent, away)
+  expect passing_over.fleet == made.fleet and passing_over.escalation == made.escalation
 }
 
-test "each day's plan matches the model" (history: History, percent: Percent, is_reversed: Bool) {
+test "each day's plan matches the model" (
+  history: History,
+  percent: Percent,
+  is_reversed: Bool,
+  is_away: [Bool; 10],
+) {
   var model = Model {}
   for event in history + [:next_day] {
     model.apply(event)
 
     // An empty fleet is refused, which records.tests covers.
-    if event is :next_day and model.fleet().size > 0 { model.check(percent, is_reversed) }
+    if event is :next_day and model.fleet().size > 0 { model.check(percent, is_reversed, is_away) }
   }
 }

@@ -1,6 +1,7 @@
 // Questions the Rust sampler, and checks its answers. Nothing can be proved about the Rust, so the
 // claims here say that no Plan can skip the checks.
 import time { Date }
+import ./absences
 import ./clearance
 import ./findings
 import ./records { Hours, Records, Tail }
@@ -14,6 +15,8 @@ pub type Plan {
   pub readonly percent: Percent,
   pub readonly fleet: Map<Tail, Standing>,
   pub readonly escalation: Escalation,
+  pub readonly away: Set<Tail>,
+  pub readonly ranked: List<Tail>,  // The sampler's choice, with a spare for each that's away.
   pub readonly sample: List<Tail>,
   pub readonly joined_in_escalation: Set<Tail>,  // This alone is taken on the sampler's word.
 }
@@ -55,7 +58,7 @@ pub fn required_size(percent: Percent, fleet_size: Size) -> Size {
   Size((i128(percent.units) * fleet_size + 9_999) / 10_000)
 }
 
-pub fn Plan.make(week: Records, percent: Percent) -> Plan {
+pub fn Plan.make(week: Records, percent: Percent, away: Set<Tail> = Set()) -> Plan {
   claim if succeeds { result.date == week.date and result.percent == percent }
   claim if succeeds {
     every tail: Tail { result.fleet.has(tail) == week.is_in_fleet(tail) }
@@ -109,18 +112,22 @@ pub fn Plan.make(week: Records, percent: Percent) -> Plan {
   }
 
   size = required_size(percent, fleet.size)
-  sample = state.sample(tails, size)
-  if sample.size < size { fail WrongAnswer.too_small }
-  if not has_highest_time(sample, fleet) { fail WrongAnswer.misses_highest_time }
+  size_with_spares = min(size + away.size, fleet.size)
+  ranked = state.sample(tails, size_with_spares)
+  if ranked.size < size_with_spares { fail WrongAnswer.too_small }
+  highest = with_most_hours(fleet)
+  if not Set.of(ranked).has_all(highest) { fail WrongAnswer.misses_highest_time }
 
   escalation = state.escalation()
   check_escalation(week, escalation)
-  if escalation is :open(_, _) and not Set.of(sample).has_all(tails) {
+  if escalation is :open(_, _) and not Set.of(ranked).has_all(tails) {
     fail WrongAnswer.misses_escalation
   }
 
+  required = if escalation is :open(_, _) { tails } else { highest }
+  sample = absences.choose(ranked, required, away, size)
   joined_in_escalation = state.joined_in_escalation()
-  Plan { date: week.date, percent, fleet, escalation, sample, joined_in_escalation }
+  Plan { date: week.date, percent, fleet, escalation, away, ranked, sample, joined_in_escalation }
 }
 
 // The records bear out each thing that the escalation says.
@@ -165,8 +172,12 @@ pub fn most_hours(fleet: Map<Tail, Standing>) -> Hours? {
   fleet.map((_, standing) => standing.hours_since).max()
 }
 
-fn has_highest_time(sample: [Tail], fleet: Map<Tail, Standing>) -> Bool {
+fn with_most_hours(fleet: Map<Tail, Standing>) -> Set<Tail> {
   most = most_hours(fleet)
-  sampled = Set.of(sample)
-  fleet.all((tail, standing) => standing.hours_since != most or sampled.has(tail))
+  var tied = Set<Tail>()
+  for tail, standing in fleet {
+    if standing.hours_since == most { tied.add(tail) }
+  }
+
+  tied
 }

@@ -1,4 +1,4 @@
-import ./helpers { day, records_of }
+import ./helpers { day, records_of, tails_of }
 import ./sampler { Finding, Sampling }
 
 expect required_size(25, 8) == 2
@@ -17,10 +17,35 @@ test "the sample grows with the percentage, from the most hours down" {
   expect Plan.make(three_aircraft(), 100).sample == ["N2", "N3", "N1"]
 }
 
+test "an aircraft that's away is passed over for the next by hours" {
+  expect Plan.make(three_aircraft(), 50, tails_of("N3")).sample == ["N2", "N1"]
+  expect Plan.make(three_aircraft(), 50, tails_of("N1")).sample == ["N2", "N3"]
+}
+
+test "an aircraft that's away stays in the sample if it has or ties for the most hours" {
+  expect Plan.make(three_aircraft(), 25, tails_of("N2")).sample == ["N2"]
+  tied = three_aircraft(["N2,2026-03-01,10,clean"])
+  expect Plan.make(tied, 25, tails_of(each("N2", "N3", "N2 N3"))).sample == ["N2", "N3"]
+}
+
+test "an aircraft that's away stays in the sample if it would be too small without it" {
+  expect Plan.make(three_aircraft(), 50, tails_of("N1 N3")).sample == ["N2", "N3"]
+}
+
+test "an aircraft that's away stays in the sample during an escalation" {
+  week = three_aircraft(["N1,2026-03-01,0,finding"])
+  expect Plan.make(week, 25, tails_of("N1 N3")).sample == ["N2", "N3", "N1"]
+}
+
 // `answer_next` stands in for a bug in the Rust.
 test "a sample that's too small is refused" {
   Sampling.sample.answer_next(["N2"])
   expect Plan.make(three_aircraft(), 50) fails WrongAnswer.too_small
+}
+
+test "a sample with no spare for an aircraft that's away is refused" {
+  Sampling.sample.answer_next(["N2", "N3"])
+  expect Plan.make(three_aircraft(), 50, tails_of("N3")) fails WrongAnswer.too_small
 }
 
 test "a sample without the highest-time aircraft is refused" {
