@@ -5,6 +5,7 @@ import ./helpers { day, records_of }
 import ./interval { Days, Interval }
 import ./plan { Percent }
 import ./progress { Progress }
+import ./records { Tail }
 import ./report
 
 const today = 12
@@ -15,7 +16,13 @@ data Result { on: Int, hours: Int, is_clean: Bool }
 // One that was always in the fleet joined on day -99.
 data Airframe { tail: Text, joined: Int, left: Int, flown: Int, results: List<Result> }
 
-data Model { aircraft: List<Airframe>, start: Int, days: Days, percent: Percent }
+data Model {
+  aircraft: List<Airframe>,
+  start: Int,
+  days: Days,
+  percent: Percent,
+  away: List<Tail> = [],
+}
 
 fn date(on: Int) -> Text {
   "{day("2026-12-26").plus_days(on) else panic("it's in range")}"
@@ -99,7 +106,11 @@ fn Model.lines(self) -> List<Text> {
 
   most = fleet.map(each => each.hours_since(first)).max()
   var visits = List<(Int, Int, Text)>()
-  for each in rest.sorted_by(each => (each.hours_since(first) != most, -each.hours_since())) {
+  by_preference = rest.sorted_by(each => {
+    (each.hours_since(first) != most, @away.has(each.tail), -each.hours_since())
+  })
+
+  for each in by_preference {
     is_highest = each.hours_since(first) == most
     if open is none and not is_highest and done.size + visits.size >= @required(today) { break }
     is_awaited = open is some(latest) and not each.is_clean(latest, today)
@@ -150,7 +161,7 @@ fn Model.printed(self) -> List<Text> {
   week =
     records_of(listed.map(row => row[..]), hours.map(row => row[..]), results.map(row => row[..]))
   interval = Interval.holding(week.date, day(date(@start)), @days) else panic("it's in range")
-  text = report.interval_text(Progress.make(week, @percent, interval))
+  text = report.interval_text(Progress.make(week, @percent, interval, Set.of(@away)))
   text.lines()[5..].filter(line => line != "").map(line => line.words().list().join(" "))
 }
 
@@ -180,6 +191,10 @@ test "a plan by intervals matches the model" (seed: u32, percent: Percent) {
     for days in [1, 3, 7] {
       model = Model { aircraft, start: rng.below(40) - 20, days, percent }
       expect model.printed() == model.lines()
+
+      away = model.fleet(today).filter(_ => rng.below(2) == 0).map(each => Tail(each.tail))
+      passing_over = Model { ..model, away }
+      expect passing_over.printed() == passing_over.lines()
     }
   }
 }

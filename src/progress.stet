@@ -1,6 +1,7 @@
 // Plans one interval: what's done, what's left, and when that's due. It starts from the checked
-// Plan, whose sample gives no credit for what's done, and so has enough aircraft to choose from.
+// Plan, whose ranking gives no credit for what's done, and so has enough aircraft to choose from.
 import time { Date }
+import ./absences
 import ./arrears
 import ./findings
 import ./interval { Interval }
@@ -58,10 +59,15 @@ spec fn is_late(week: Records, first: Date, tail: Tail) -> Bool {
   }
 }
 
-pub fn Progress.make(week: Records, percent: Percent, interval: Interval) -> Progress {
+pub fn Progress.make(
+  week: Records,
+  percent: Percent,
+  interval: Interval,
+  away: Set<Tail> = Set(),
+) -> Progress {
   require interval.first <= week.date <= interval.last
   claim if succeeds {
-    result.interval == interval and Plan.make(week, percent) returned result.basis
+    result.interval == interval and Plan.make(week, percent, away) returned result.basis
   }
 
   claim if succeeds {
@@ -89,7 +95,7 @@ pub fn Progress.make(week: Records, percent: Percent, interval: Interval) -> Pro
     }
   }
 
-  basis = Plan.make(week, percent)
+  basis = Plan.make(week, percent, away)
   done = list_done(basis, interval)
   highest = standings.highest_time(week, interval.first)
   owed = if basis.escalation is :open(_, awaiting) {
@@ -157,19 +163,10 @@ fn choose(basis: Plan, interval: Interval, done: [Tail], highest: Set<Tail>) -> 
   claim (done.size + result.size) * 10_000 >= basis.percent.units * basis.fleet.size
 
   size = plan.required_size(basis.percent, basis.fleet.size)
-  var chosen = List<Tail>()
-  for at, tail in basis.sample {
-    invariant done.size + chosen.size >= size
-      or chosen.size + basis.sample[..at].count(seen => done.has(seen)) == at
-
-    if is_done(basis, interval, tail) { continue }
-    if basis.escalation is :open(_, _) or highest.has(tail) or done.size + chosen.size < size {
-      chosen.push(tail)
-    }
-  }
-
-  proof pigeonhole(basis.sample.filter(tail => done.has(tail)), tail => tail, done)
-  chosen
+  left = basis.ranked.filter(tail => not is_done(basis, interval, tail))
+  required = if basis.escalation is :open(_, _) { Set.of(left) } else { highest }
+  proof pigeonhole(basis.ranked.filter(tail => done.has(tail)), tail => tail, done)
+  absences.choose(left, required, basis.away, size - done.size)
 }
 
 fn schedule(

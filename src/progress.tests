@@ -1,16 +1,21 @@
-import ./helpers { day, records_of }
+import ./helpers { day, records_of, tails_of }
 
 // The interval is from 2026-11-01 to 2027-01-30, and the aircraft have flown 400 to 100 hours.
-fn progress_of(percent: Percent, results: [Str], n9: Str = "N9,,2026-12-31") -> Progress {
+fn progress_of(
+  percent: Percent,
+  results: [Str],
+  n9: Str = "N9,,2026-12-31",
+  away: Str = "",
+) -> Progress {
   fleet: [Str] = ["N4,,", "N3,,", "N2,,", "N1,,", n9]
   week = records_of(fleet, ["N1,400", "N2,300", "N3,200", "N4,100"], results)
   interval = Interval.holding(week.date, day("2026-11-01"), 91) else panic("it's in range")
-  Progress.make(week, percent, interval)
+  Progress.make(week, percent, interval, tails_of(away))
 }
 
 // Gives the aircraft done, and then those to inspect, with a star for the most hours.
-fn outline(percent: Percent, results: [Str]) -> Text {
-  made = progress_of(percent, results)
+fn outline(percent: Percent, results: [Str], away: Str = "") -> Text {
+  made = progress_of(percent, results, away: away)
   listed = made.to_inspect.map(visit => "{visit.tail}{if visit.has_most { "*" } else { "" }}")
   "{made.done.join(" ")} | {listed.join(" ")}"
 }
@@ -71,4 +76,27 @@ test "the previous interval takes the fleet on its last day" {
     == Tally { inspected: 1, required: 3 }
   expect progress_of(50, results, each("N9,,2026-10-31", "N9,2026-11-01,2026-12-31")).previous
     == Tally { inspected: 0, required: 2 }
+}
+
+test "an aircraft that's away is passed over, unless it's highest-time or too few others are left" {
+  expect outline(50, [], away: "N2") == " | N1* N3"
+  expect outline(50, [], away: "N1 N2") == " | N1* N3"
+  expect outline(75, [], away: "N2 N3") == " | N1* N2 N4"
+}
+
+test "an aircraft that's done and away stays done, and still counts" {
+  expect outline(75, ["N4,2026-12-01,0,clean"], away: "N2 N4") == "N4 | N1* N3"
+}
+
+test "once the highest-time aircraft is done, the one with the most hours today can be passed over" {
+  expect outline(50, ["N1,2026-12-01,390,clean"], away: "N2") == "N1 | N3"
+  expect outline(50, ["N1,2026-12-01,390,clean"], away: "N2 N3 N4") == "N1 | N2"
+}
+
+test "in an escalation, an aircraft that's away is still listed, and still overdue" {
+  results = ["N4,2026-10-01,0,finding", "N1,2026-12-01,0,clean", "N2,2026-10-02,0,clean"]
+  made = progress_of(25, results, away: "N1 N2 N3")
+  expect made.done == ["N1"]
+  expect made.to_inspect.map(visit => "{visit.tail} {visit.due}")
+    == ["N3 2026-10-31", "N4 2026-10-31", "N2 2027-01-30"]
 }
