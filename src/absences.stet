@@ -1,5 +1,21 @@
 // Passes over aircraft that are away, as far as the sampling rules allow.
-import ./records { Tail }
+import ./records { Records, Tail }
+
+pub data NotInFleet { tail: Text }
+
+// The aircraft that these tail numbers name, in whatever case they're written.
+pub fn find(week: Records, given: [Text]) -> Set<Tail> {
+  var away = Set<Tail>()
+  for written in given {
+    capitals = written.upper_ascii()
+    tail = Tail.of(capitals) else fail NotInFleet { tail: capitals }
+    listed = week.aircraft.get(tail) else fail NotInFleet { tail }
+    if listed.left is not none { fail NotInFleet { tail } }
+    away.add(tail)
+  }
+
+  away
+}
 
 // Chooses from `ranked`, and keeps its order. It takes all that are `required`, and fills the
 // sample up to `size` with the first of the others. Those that are away only make up a shortfall.

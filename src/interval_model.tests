@@ -122,7 +122,9 @@ fn Model.lines(self) -> List<Text> {
     )
   }
 
-  var lines: List<Text> = [@previous_line(first), "Done in this interval: {done.size} aircraft"]
+  var lines: List<Text> = [@previous_line(first)]
+  if @away.size > 0 { lines.push("Away: {@away.join(", ")}") }
+  lines.push("Done in this interval: {done.size} aircraft")
   if done.size > 0 { lines.push("Tail Last inspected") }
   for each in done { lines.push("{each.tail} {each.last_inspected()}") }
   if visits.is_empty() { return lines + ["Nothing left to inspect in this interval."] }
@@ -161,7 +163,7 @@ fn Model.printed(self) -> List<Text> {
   week =
     records_of(listed.map(row => row[..]), hours.map(row => row[..]), results.map(row => row[..]))
   interval = Interval.holding(week.date, day(date(@start)), @days) else panic("it's in range")
-  text = report.interval_text(Progress.make(week, @percent, interval, Set.of(@away)))
+  text = report.interval_text(Progress.make(week, @percent, interval, Set.of(@away.reversed())))
   text.lines()[5..].filter(line => line != "").map(line => line.words().list().join(" "))
 }
 

@@ -1,13 +1,14 @@
-// fleetplan FLEET HOURS RESULTS --percent N [--date DATE] [--start DATE --days N]
+// fleetplan FLEET HOURS RESULTS --percent N [--date DATE] [--start DATE --days N] [--away TAIL]...
 import cli
 import io
 import system
 import time { Date }
 import zone
+import ./absences
 import ./interval { Days, Interval }
 import ./plan { Percent, Plan }
 import ./progress { Progress }
-import ./records { Records }
+import ./records { Records, Tail }
 import ./report
 
 // Prints which aircraft must be inspected in the coming interval, and why.
@@ -19,6 +20,7 @@ data Options {
   date: Date?,        // the planning date, if it isn't today
   start: Date?,       // plan by intervals, one of which starts on this day
   days: Days?,        // the length of an interval
+  away: List<Text>,   // pass over this aircraft, unless the sampling rules require it
 } where (start is none) == (days is none), "--start and --days go together"
 
 Options is cli.Cli {
@@ -28,7 +30,8 @@ Options is cli.Cli {
   percent as "--percent N",
   date as "--date DATE",
   start as "--start DATE",
-  days as "--days N"
+  days as "--days N",
+  away as "--away TAIL"
 }
 
 data Failure { exit_code: u8, message: Text } where exit_code != 0
@@ -49,9 +52,9 @@ fn chosen_interval(options: Options, date: Date) -> Interval? {
   Interval.holding(date, start, days) else fail Failure { exit_code: 2, message }
 }
 
-fn plan_text(week: Records, percent: Percent, interval: Interval?) -> Text {
-  current = interval else return report.text(Plan.make(week, percent))
-  report.interval_text(Progress.make(week, percent, current))
+fn plan_text(week: Records, percent: Percent, interval: Interval?, away: Set<Tail>) -> Text {
+  current = interval else return report.text(Plan.make(week, percent, away))
+  report.interval_text(Progress.make(week, percent, current, away))
 }
 
 fn run(options: Options) {
@@ -66,17 +69,19 @@ fn run(options: Options) {
         and read(options.hours) returned hours
         and read(options.results) returned results
         and if options.start is some(start) and options.days is some(days) {
-          any Progress.make(week, percent, interval) returned made {
+          any Progress.make(week, percent, interval, away) returned made {
             printed == report.interval_text(made).bytes
               and identical(loaded, week)
               and percent == options.percent
+              and absences.find(loaded, options.away) returned away
               and Interval.holding(date, start, days) == interval
           }
         } else {
-          any Plan.make(week, percent) returned checked {
+          any Plan.make(week, percent, away) returned checked {
             printed == report.text(checked).bytes
               and identical(loaded, week)
               and percent == options.percent
+              and absences.find(loaded, options.away) returned away
           }
         }
     }
@@ -89,7 +94,11 @@ fn run(options: Options) {
     fail Failure { exit_code: 1, message: "{e.source.title}: {e.message}" }
   }
 
-  text = plan_text(week, options.percent, interval) catch e {
+  away = absences.find(week, options.away) catch e {
+    fail Failure { exit_code: 2, message: "--away: \"{e.tail}\" isn't in the fleet now" }
+  }
+
+  text = plan_text(week, options.percent, interval, away) catch e {
     fail Failure { exit_code: 4, message: "the sampling module is at fault: {e.message}" }
   }
 

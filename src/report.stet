@@ -14,7 +14,7 @@ pub fn text(week: Plan) -> Text {
     "Fleet: {week.fleet.size} aircraft",
     "Required sample: {required_sample(week)}",
     "Escalation: {escalation_status(week)}",
-    "",
+    end_of_summary(week),
     "Inspect {week.sample.size} aircraft:",
     schedule(week),
   ]
@@ -43,6 +43,11 @@ fn escalation_status(week: Plan) -> Text {
 
 fn describe(finding: Finding) -> Text {
   "latest finding on {finding.date}, on {finding.tails.join(", ")}"
+}
+
+// The line of aircraft that are away, if there are any, and then a blank line.
+fn end_of_summary(week: Plan) -> Text {
+  if week.away.is_empty() { "" } else { "Away: {week.away.keys().sorted().join(", ")}\n" }
 }
 
 fn schedule(week: Plan) -> Text {
@@ -127,7 +132,7 @@ pub fn interval_text(made: Progress) -> Text {
     "Required sample: {required_sample(week)}",
     "Escalation: {escalation_status(week)}",
     "Previous interval: {previous_status(made.previous)}",
-    "",
+    end_of_summary(week),
     done_section(made),
     visits_section(made),
   ]
