@@ -67,3 +67,14 @@ plan --start 2026-01-01 --days 730
 grep -qx 'Done in this interval: 25000 aircraft' out
 grep -qx 'Inspect 1 aircraft:' out
 grep -q '^N50000 .* 2027-12-31  most hours since inspection$' out
+
+# All but the 100 aircraft with the fewest hours are away. Those 100 are listed, and others make up
+# the shortfall, from the most hours down.
+set -- $(awk 'BEGIN { for (n = 101; n <= 50000; n++) print "--away=n" n }')
+head -n 500001 results.csv > clean.csv
+mv clean.csv results.csv
+for intervals in '' '--start 2026-01-01 --days 730'; do
+  plan $intervals "$@"
+  test "$(grep '^Away: N1000, N10000, ' out | wc -w)" -eq 49901
+  test "$(grep '^N[0-9]' out | cut -d' ' -f1)" = "$({ seq 50000 -1 43851; seq 100 -1 1; } | sed 's/^/N/')"
+done
