@@ -57,6 +57,12 @@ fn plan_text(week: Records, percent: Percent, interval: Interval?, away: Set<Tai
   report.interval_text(Progress.make(week, percent, current, away))
 }
 
+spec fn is_given(options: Options, away: Set<Tail>) -> Bool {
+  every tail: Tail {
+    away.has(tail) == any written in options.away { tail == written.upper_ascii() }
+  }
+}
+
 fn run(options: Options) {
   // Nothing is printed but the report of a checked plan, made from these files and options.
   claim never uses Stdout except [io.write_stdout]
@@ -73,7 +79,7 @@ fn run(options: Options) {
             printed == report.interval_text(made).bytes
               and identical(loaded, week)
               and percent == options.percent
-              and absences.find(loaded, options.away) returned away
+              and is_given(options, away)
               and Interval.holding(date, start, days) == interval
           }
         } else {
@@ -81,7 +87,7 @@ fn run(options: Options) {
             printed == report.text(checked).bytes
               and identical(loaded, week)
               and percent == options.percent
-              and absences.find(loaded, options.away) returned away
+              and is_given(options, away)
           }
         }
     }

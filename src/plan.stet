@@ -24,6 +24,14 @@ pub type Plan {
   claim @sample.all_distinct(tail => tail)
   claim every tail in @sample { @fleet.has(tail) }
 
+  // The same goes for the ranking that it's chosen from, which is no smaller.
+  claim @ranked.all_distinct(tail => tail)
+  claim every tail in @ranked { @fleet.has(tail) }
+  claim every tail in @sample { @ranked.has(tail) }
+  claim @ranked.size >= @sample.size
+  claim can_fill(@percent, @fleet.size, @away, @ranked)
+    or not can_fill(@percent, @fleet.size, @away, @fleet.keys())
+
   // The sample is at least the required percentage of the fleet.
   claim @sample.size * 10_000 >= @percent.units * @fleet.size
 
@@ -36,6 +44,24 @@ pub type Plan {
   claim if @escalation is :open(_, _) {
     every tail, _ in @fleet { @sample.has(tail) }
   }
+
+  // An aircraft that's away is only sampled if one of the rules above calls for it.
+  claim every tail in @sample {
+    not @away.has(tail)
+      or @escalation is :open(_, _)
+      or has_most_hours(@fleet, tail)
+      or not can_fill(@percent, @fleet.size, @away, @fleet.keys())
+  }
+
+// Those of `tails` that aren't away come to the required percentage of the fleet.
+pub spec fn can_fill(percent: Percent, fleet_size: Int, away: Set<Tail>, tails: [Tail]) -> Bool {
+  tails.count(tail => not away.has(tail)) * 10_000 >= percent.units * fleet_size
+}
+
+spec fn has_most_hours(fleet: Map<Tail, Standing>, tail: Tail) -> Bool {
+  fleet.get(tail) is some(standing)
+    and every _, other in fleet { other.hours_since <= standing.hours_since }
+}
 
 // The rule that one of the sampler's answers broke.
 pub table WrongAnswer | message: Str {
@@ -60,6 +86,7 @@ pub fn required_size(percent: Percent, fleet_size: Size) -> Size {
 
 pub fn Plan.make(week: Records, percent: Percent, away: Set<Tail> = Set()) -> Plan {
   claim if succeeds { result.date == week.date and result.percent == percent }
+  claim if succeeds { identical(result.away, away) }
   claim if succeeds {
     every tail: Tail { result.fleet.has(tail) == week.is_in_fleet(tail) }
   }
@@ -126,6 +153,9 @@ pub fn Plan.make(week: Records, percent: Percent, away: Set<Tail> = Set()) -> Pl
 
   required = if escalation is :open(_, _) { tails } else { highest }
   sample = absences.choose(ranked, required, away, size)
+  prove every tail in highest { sample.has(tail) }
+  proof absences.spares_suffice(fleet.keys(), ranked, away, size)
+  proof pigeonhole(sample, tail => tail, ranked)
   joined_in_escalation = state.joined_in_escalation()
   Plan { date: week.date, percent, fleet, escalation, away, ranked, sample, joined_in_escalation }
 }
@@ -173,6 +203,14 @@ pub fn most_hours(fleet: Map<Tail, Standing>) -> Hours? {
 }
 
 fn with_most_hours(fleet: Map<Tail, Standing>) -> Set<Tail> {
+  claim every tail: Tail { result.has(tail) == has_most_hours(fleet, tail) }
+
+  claim every tail, standing in fleet {
+    result.has(tail) or any other in result {
+      fleet.get(other) is some(most) and most.hours_since > standing.hours_since
+    }
+  }
+
   most = most_hours(fleet)
   var tied = Set<Tail>()
   for tail, standing in fleet {

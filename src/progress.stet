@@ -95,6 +95,16 @@ pub fn Progress.make(
     }
   }
 
+  // An aircraft that's away is only listed if the sampling rules call for it.
+  claim if succeeds {
+    every visit in result.to_inspect {
+      not away.has(visit.tail)
+        or result.basis.escalation is :open(_, _)
+        or standings.is_highest_time(week, interval.first, visit.tail)
+        or not plan.can_fill(percent, result.basis.fleet.size, away, result.basis.fleet.keys())
+    }
+  }
+
   basis = Plan.make(week, percent, away)
   done = list_done(basis, interval)
   highest = standings.highest_time(week, interval.first)
@@ -153,19 +163,31 @@ fn list_done(basis: Plan, interval: Interval) -> List<Tail> {
 
 // The aircraft that are left to inspect, from the most hours since inspection down.
 fn choose(basis: Plan, interval: Interval, done: [Tail], highest: Set<Tail>) -> List<Tail> {
-  proved require every tail in basis.sample { done.has(tail) == is_done(basis, interval, tail) }
+  proved require every tail in basis.ranked { done.has(tail) == is_done(basis, interval, tail) }
   claim result.all_distinct(tail => tail)
-  claim every tail in result { basis.sample.has(tail) and not done.has(tail) }
+  claim every tail in result { basis.ranked.has(tail) and not done.has(tail) }
   claim every tail in basis.sample {
     if basis.escalation is :open(_, _) or highest.has(tail) { done.has(tail) or result.has(tail) }
   }
 
   claim (done.size + result.size) * 10_000 >= basis.percent.units * basis.fleet.size
 
+  claim every tail in result {
+    not basis.away.has(tail)
+      or basis.escalation is :open(_, _)
+      or highest.has(tail)
+      or not plan.can_fill(basis.percent, basis.fleet.size, basis.away, basis.ranked)
+  }
+
   size = plan.required_size(basis.percent, basis.fleet.size)
   left = basis.ranked.filter(tail => not is_done(basis, interval, tail))
   required = if basis.escalation is :open(_, _) { Set.of(left) } else { highest }
   proof pigeonhole(basis.ranked.filter(tail => done.has(tail)), tail => tail, done)
+  proof pigeonhole(
+    basis.ranked.filter(tail => not basis.away.has(tail)),
+    tail => tail,
+    left.filter(tail => not basis.away.has(tail)) + done,
+  )
   absences.choose(left, required, basis.away, size - done.size)
 }
 

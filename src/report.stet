@@ -6,7 +6,9 @@ import ./records { Tail }
 import ./sampler { Finding, Standing }
 
 pub fn text(week: Plan) -> Text {
-  claim result.ends_with("\nInspect {week.sample.size} aircraft:\n{schedule(week)}")
+  claim result.ends_with(
+    "\n{end_of_summary(week)}\nInspect {week.sample.size} aircraft:\n{schedule(week)}"
+  )
 
   lines: List<Text> = [
     "Inspection plan for the interval starting {week.date}",
@@ -47,7 +49,20 @@ fn describe(finding: Finding) -> Text {
 
 // The line of aircraft that are away, if there are any, and then a blank line.
 fn end_of_summary(week: Plan) -> Text {
-  if week.away.is_empty() { "" } else { "Away: {week.away.keys().sorted().join(", ")}\n" }
+  claim if week.away.is_empty() {
+    result == ""
+  } else {
+    result == "Away: {away_tails(week).join(", ")}\n"
+  }
+
+  if week.away.is_empty() { "" } else { "Away: {away_tails(week).join(", ")}\n" }
+}
+
+fn away_tails(week: Plan) -> List<Tail> {
+  claim result.is_sorted() and result.all_distinct(tail => tail)
+  claim every tail: Tail { result.has(tail) == week.away.has(tail) }
+
+  week.away.keys().sorted()
 }
 
 fn schedule(week: Plan) -> Text {
@@ -122,7 +137,9 @@ fn reason(week: Plan, tail: Tail, has_most: Bool) -> Text {
 }
 
 pub fn interval_text(made: Progress) -> Text {
-  claim result.ends_with("\n{done_section(made)}\n{visits_section(made)}")
+  claim result.ends_with(
+    "\n{end_of_summary(made.basis)}\n{done_section(made)}\n{visits_section(made)}"
+  )
 
   (week, interval) = (made.basis, made.interval)
   lines: List<Text> = [
@@ -186,6 +203,9 @@ fn visit_rows(made: Progress) -> List<List<Text>> {
 spec fn shows_visit(week: Plan, visit: Visit, row: [Text]) -> Bool {
   row.size == 5
     and row[0] == visit.tail
+    and week.fleet.get(visit.tail) is some(standing)
+    and row[1] == "{standing.hours_since}"
+    and (if standing.last_inspected is some(date) { row[2] == "{date}" } else { row[2] == "never" })
     and if visit.due < week.date {
       row[3] == "{visit.due} OVERDUE"
     } else {
