@@ -47,6 +47,31 @@ N105FA      1620.00  2026-06-08      2027-01-30  next by hours, to fill the samp
 
 The highest-time aircraft are those with the most hours now since their last inspection before this interval, so inspecting one doesn't promote the next. Here that's N102FA, which is done. An aircraft that an escalation awaits is due at the end of the interval of the earliest finding that it hasn't answered, and is marked OVERDUE after that.
 
+### Aircraft that are away
+If an aircraft can't be had, as when it's in storage or out on lease, add `--away TAIL`. Give it once for each aircraft, with or without intervals. The planner passes over it, and the next by hours takes its place. With `--away n101fa`, the first example gives:
+
+```
+Inspection plan for the interval starting 2027-01-07
+
+Fleet: 5 aircraft
+Required sample: 2 (25% of the fleet, rounded up)
+Escalation: none open (latest finding on 2026-06-02, on N103FA; fleet cleared on 2026-06-09)
+Away: N101FA
+
+Inspect 2 aircraft:
+Tail    Hours since  Last inspected  Why
+N105FA      1620.00  2026-06-08      most hours since inspection
+N104FA      1555.25  2026-06-05      next by hours, to fill the sample
+```
+
+**An aircraft that's away is still listed if the sampling rules require it,** so compare the table with the "Away" line. That happens when:
+
+- it has the most hours since inspection, or ties for them. By intervals, that means a highest-time aircraft. It counts toward the sample, and no spare is listed.
+- an escalation is open. It's due, and overdue, like any other.
+- too few others are left to fill the sample. Those that are away make up the shortfall, most hours first.
+
+Being away is never an inspection, and doesn't shrink the fleet or the required sample. An aircraft that's already done in this interval stays done. A tail number that isn't in the fleet now exits with 2, unless the records are bad too, which exits with 1.
+
 ### The files
 | File | Columns | |
 |-|-|-|
@@ -105,9 +130,18 @@ This starts from the plan above, with all of its checks, and then gives credit f
 
 These are **only tested**, against a model on generated histories: the exact due dates, and that no other aircraft is wrongly overdue; which aircraft fill the sample, and that there are no more than it needs; the order of both tables; and the previous interval's figures. Whether an escalation was open on the day that an aircraft joined is taken on the Rust's word, and is only tested too.
 
-### What's printed
-It's **proved** that a run prints nothing to standard output but the help or one checked plan, made from the files, date, percentage and intervals that it was given. Without intervals, the plan ends with a count of the sample and a table of it, which has one row for each aircraft, in order, and no others below its heading. Each row has that aircraft's hours since inspection and its last inspection. Its reason mentions the most hours, an escalation or that it's not yet inspected clean just when that's so.
+### With aircraft away
+All of the above holds whichever aircraft are away. So it's **proved** that being away makes no aircraft done, and changes no hours since or last inspection. It's also **proved** that:
 
-For a plan by intervals, it's **proved** that each table has one row for each of its aircraft and no others, and that a row to inspect gives its due date, followed by OVERDUE just when that's before the planning date. Its other cells and lines are **only tested**.
+- `--away` is accepted just when each value, in capitals, is an aircraft in the fleet now.
+- An aircraft that's away is only listed to inspect if it has the most hours (by intervals, if it's highest-time), an escalation is open, or the aircraft that aren't away are fewer than the required size.
+- The "Away" line names just the aircraft given, each once, in capitals and in order. It comes just before the blank line above the tables, and is left out if none was given.
+
+These are **only tested**, against models on generated histories: that the replacement is the next by hours, and that aircraft that are away make up no more than the shortfall, most hours first. Examples test that the other lines above the tables don't change.
+
+### What's printed
+It's **proved** that a run prints nothing to standard output but the help or one checked plan, made from the files, date, percentage, intervals and `--away` values that it was given. Without intervals, the plan ends with a count of the sample and a table of it, which has one row for each aircraft, in order, and no others below its heading. Each row has that aircraft's hours since inspection and its last inspection. Its reason mentions the most hours, an escalation or that it's not yet inspected clean just when that's so.
+
+For a plan by intervals, it's **proved** that each table has one row for each of its aircraft and no others, and that a row to inspect gives its hours since, its last inspection and its due date, followed by OVERDUE just when that's before the planning date. Its other cells and lines are **only tested**.
 
 The proof stops at the table's cells, which a library lays out. These are **only tested**: that the tail numbers read back from the printed table, and that the escalation's line is right, both on generated plans; and by examples, the other lines above the table, today's date and the exit codes.
