@@ -98,32 +98,32 @@ It's **proved** that a plan is only made from records that hold every row of the
 - Every aircraft in the fleet has hours, and no aircraft's are fewer than it had at an inspection.
 - No aircraft's hours go down from one date to a later one.
 
-The proof starts from rows. Reading the files, turning them into rows and refusing a damaged row or header are **only tested**: by examples, and on generated files with extra columns, spaces and stray quotes. A file that was cut short can pass for a whole one. Only examples test the wording of a refusal, though generated rows test that hours which go down are blamed on two rows that clash. That good records are accepted is tested by examples and on generated histories.
+The proof starts from rows. Reading the files, turning them into rows and refusing a damaged row or header are **only tested**: by examples, and on generated files with extra columns, spaces and stray quotes. A file that was cut short can pass for a whole one. It's also only tested that good records are accepted, and that a refusal gives the right reason.
 
 ### The plan
-The sampling state is in Rust (src/sampler.rs), where nothing is proved. So these rules are **checked on every run**, against the records and not by the Rust's word, and it's proved that no plan is made unless they hold:
+The sampling state is in Rust (src/sampler.rs), where nothing is proved. So the planner compares the Rust's answers with the records. These rules are **checked on every run**, and it's proved that no plan is made unless they hold:
 
 - No tail number is in the sample twice, and each is in the fleet.
 - The sample is at least the required percentage of the fleet.
 - Each aircraft's last inspection, and its hours since, are right.
 - The sample has every aircraft with the most hours since inspection.
-- Every aircraft is scheduled, unless each finding on record was followed by a day by which the whole fleet had been inspected clean.
+- After any finding, every aircraft is scheduled until the whole fleet has been inspected clean.
 - An escalation is open while any aircraft in the fleet has a finding and no later clean inspection, even a finding from before it joined.
 - The plan names the latest day with a finding, and just the aircraft that had one that day.
 - An open escalation awaits just the aircraft in the fleet that have had no clean inspection since that day, and there's at least one.
 - A closed escalation names a day by which the whole fleet had been inspected clean.
 
-The whole fleet there means the aircraft that were in it on that day.
+The whole fleet has been inspected clean once there's a day when every aircraft then in it has had a clean result dated after the finding.
 
 It's also **proved** that the required size is exactly the percentage, rounded up.
 
 These are **only tested**, against models on generated histories: that the Rust's answers pass the checks; that the rest of the sample goes by hours, in order, and is no larger than it has to be; and that an escalation closes on the first day that it can, and isn't reopened by an aircraft that joins later with no finding outstanding.
 
 ### A plan by intervals
-This starts from the plan above, with all of its checks, and then gives credit for what's done. Its sample is the aircraft done plus those to inspect. It's **proved** that, in any such plan:
+The same checks run, and the planner then gives credit for what's done. The sample is now the aircraft done plus those to inspect. It has to include the [highest-time aircraft](#planning-by-intervals), which may not be the one with the most hours since inspection today. It's **proved** that, in any such plan:
 
 - The interval holds the planning date, is as long as `--days`, and starts a whole number of intervals from `--start`.
-- An aircraft is done just when it's in the fleet and has a result in this interval. While an escalation is open, that result has to be clean, and on a later day than every finding.
+- An aircraft is done if, and only if, it's in the fleet and has a result in this interval. While an escalation is open, that result has to be clean, and on a later day than every finding.
 - No aircraft is in the sample twice, or is both done and to inspect, and each is in the fleet.
 - The sample has every highest-time aircraft, is at least the required percentage of the fleet, and is the whole fleet while an escalation is open.
 - An aircraft in the fleet is listed as overdue if it has had no clean result since a finding in an earlier interval, when it was already in the fleet.
@@ -133,15 +133,22 @@ These are **only tested**, against a model on generated histories: the exact due
 ### With aircraft away
 All of the above holds whichever aircraft are away. So it's **proved** that being away makes no aircraft done, and changes no hours since or last inspection. It's also **proved** that:
 
-- `--away` is accepted just when each value, in capitals, is an aircraft in the fleet now.
+- The check of `--away` accepts any aircraft in the fleet now, in capitals or not, and nothing else. That the command then goes on to plan, or exits with 2, is only tested.
 - An aircraft that's away is only listed to inspect if it has the most hours (by intervals, if it's highest-time), an escalation is open, or the aircraft that aren't away are fewer than the required size.
-- The "Away" line names just the aircraft given, each once, in capitals and in order. It comes just before the blank line above the tables, and is left out if none was given.
+- The "Away" line names just the aircraft given, each once, in capitals and in order. It's left out if none was given.
 
 These are **only tested**, against models on generated histories: that the replacement is the next by hours, and that aircraft that are away make up no more than the shortfall, most hours first. Examples test that the other lines above the tables don't change.
 
 ### What's printed
-It's **proved** that a run prints nothing to standard output but the help or one checked plan, made from the files, date, percentage, intervals and `--away` values that it was given. Without intervals, the plan ends with a count of the sample and a table of it, which has one row for each aircraft, in order, and no others below its heading. Each row has that aircraft's hours since inspection and its last inspection. Its reason mentions the most hours, an escalation or that it's not yet inspected clean just when that's so.
+It's **proved** that:
 
-For a plan by intervals, it's **proved** that each table has one row for each of its aircraft and no others, and that a row to inspect gives its hours since, its last inspection and its due date, followed by OVERDUE just when that's before the planning date. Its other cells and lines are **only tested**.
+- A run prints nothing to standard output but the help or one checked plan, made from the files and options that it was given.
+- Without intervals, the plan ends with a count of the sample and a table of it, with one row for each aircraft. A row gives the right hours since and last inspection. It says "most hours", "escalation" or "not yet inspected clean" if, and only if, that's so.
+- By intervals, each aircraft that's done, or to inspect, has one row in that table. A row to inspect gives the right hours since and last inspection, and is marked OVERDUE if, and only if, its due date is before the planning date.
 
-The proof stops at the table's cells, which a library lays out. These are **only tested**: that the tail numbers read back from the printed table, and that the escalation's line is right, both on generated plans; and by examples, the other lines above the table, today's date and the exit codes.
+The rest is **only tested**:
+
+- The lines above the tables, apart from "Away". So the required size and the escalation are proved or checked as they're worked out, but not as they're printed.
+- The order of the rows, and the layout of the tables.
+- By intervals, the reasons, the dates of what's done, the counts above the tables, and that nothing else is listed, even when a table has no aircraft.
+- Today's date, and the exit codes.
