@@ -21,3 +21,38 @@ These follow README.md and NOTES.md, but could hurt a user. Unless a case says o
 5. **A missed highest-time aircraft is never overdue.** By intervals, with only `N2,2026-09-01,700,clean`, N1 has the most hours and wasn't inspected in the previous interval. That interval reads "1 inspected (normal sample 1)", with no warning, and N1 is due on 2027-01-30. So one that stays away is put off from interval to interval without a word.
 6. **An earlier operator's inspection fills a place in the sample.** By intervals at 60%, let N3 join on 2027-01-06, with `N3,2026-11-05,100,clean` and `N1,2026-11-06,100,clean`. Both are done and nothing is left to inspect, though the airline has inspected only one of the two required.
 7. **An earlier operator's finding can make the fleet overdue at once.** By intervals, let N3 join on 2027-01-06, with `N3,2025-03-01,100,finding` and `N3,2025-03-05,100,clean`. The next day, N1 and N2 are due on "2025-05-03 OVERDUE", 20 months before N3 joined.
+
+## 2027-01-07, at b51f99a
+**One bug found.** Unless a case says otherwise, the fleet is N1, N2 and N3, with 900, 800 and 700 hours, and the options are `--percent 30 --date 2027-01-07`.
+
+### Bug: stray quotes hide a finding if the dates have a time of midnight
+**Input.** These results have dates as a database may export them, and two ditto marks:
+
+    tail,date,hours,result,inspector
+    N1,2026-01-01 00:00:00,100,clean,Smith
+    N2,2026-02-01 00:00:00,100,clean,"
+    N3,2026-02-01 00:00:00,100,finding,"
+
+**The right answer** is to refuse them, and exit with 1. NOTES.md refuses a quoted cell that runs on into a line with a whole row's commas and a date, and rule 5 says that damaged records never give a plan. The planner does take these as dates: with `Smith` for each ditto mark, it opens an escalation and lists all three aircraft. And with the ditto marks but without ` 00:00:00`, it refuses the file.
+
+**What it did.** It said "Escalation: none open (no findings on record)", listed only N1, and exited with 0. N3's finding was lost with no warning. With `--start 2026-11-01 --days 91`, it also listed only N1, though all three are overdue.
+
+The same happens with the other endings that I found it accepts on a date: `T00:00:00`, either time with `.000`, `Z` and `+02:00`. An unclosed quote (`"see report`) with an inch mark on the next row (`crack 2"`) does it too. The fleet list and the hours weren't affected.
+
+### What else was tried
+This looked where the last review didn't, mostly on the program from `stet release`. It found no other bug.
+
+- **Two oddities at once:** 9,000 files that mixed extra columns, stray quotes, remarks of several lines, byte-order marks, line endings and dates with a time. The only wrong plans came from results with such dates.
+- **Refusals:** 2,000 files whose hours go down, among blank lines and wrapped headings and remarks. Each message named the right two lines.
+- **Following the plan week by week:** 60 fleets for a year each, with flying, findings and aircraft away for some weeks. No interval ended short or overdue.
+- **Running it:** through a link, from a moved folder, without its Rust module, with no environment, with closed streams, from a slow pipe, and 200 runs at once.
+- **Size:** cells with millions of spaces, quotes or commas, and millions of blank lines. Each took under a second.
+
+### For the owner to decide
+These could hurt a user, and are in addition to the last review's. Each exits with 0.
+
+1. **Ditto marks also hide a finding whose date is miswritten.** Under the header above, `N2,2026-02-01,100,clean,"` and `N3,01/02/2026,100,finding,"` give "no findings on record". That follows NOTES.md ("the later line needs a date too"), but a bad date is otherwise refused.
+2. **An aircraft that leaves and comes back can escape an escalation.** Let N1 have a finding on 2026-03-01, and N1 and N2 be clean on 2026-03-05. N3 leaves uninspected on 2026-04-01, and is back on 2026-10-01. Its row can't hold both dates. If `joined` is the day it came back, the plan says "fleet cleared on 2026-03-05", when N3 was still in the fleet, and spares it. README.md doesn't say how to record a return.
+3. **Hours with a point for thousands are believed.** `N3,12.500` is read as 12.50 hours, so N1 is listed and not N3. README.md allows only two decimal places, and `"7,000"` is refused.
+4. **Hours that no aircraft could fly are believed.** With `N3,7000` mistyped for 700, and `N3,2027-01-06,700,clean`, N3 has flown 6,300 hours in a day. It's the whole sample, in place of N1.
+5. **A heading can look right and still be ignored.** `left` followed by a no-break space counts as an extra column, as "date left" does, so an aircraft that has left and still has hours can be the whole sample.
