@@ -667,3 +667,44 @@ test "the help describes --away" with scenarios {
     expect run_command("--help").stdout.contains("--away TAIL   pass over this aircraft")
   })
 }
+
+// Runs the command on whole files. By default, N1, N2 and N3 are now at 900, 800 and 700 hours.
+fn expect_files(
+  expected: CommandResult,
+  fleet: Str = "tail\nN1\nN2\nN3\n",
+  hours: Str = "tail,hours\nN1,900\nN2,800\nN3,700\n",
+  results: Str = header,
+) {
+  scenarios.run(main, autostart: false, () => {
+    write_file("fleet", fleet)
+    write_file("hours", hours)
+    write_file("results", results)
+    expect run_command("fleet hours results --percent 30 --date 2027-01-07") == expected
+  })
+}
+
+const runs_on = "a quoted cell runs on into what looks like another row"
+  + " (remove a stray quote, or put the cell on one line)"
+
+test "ditto marks don't hide a finding whose date has a time" with scenarios {
+  results = """
+    tail,date,hours,result,inspector
+    N1,2026-01-01 00:00:00,100,clean,Smith
+    N2,2026-02-01 00:00:00,100,clean,"
+    N3,2026-02-01 00:00:00,100,finding,"
+
+    """
+
+  expect_files(bad_results("line 3: {runs_on}"), results: results)
+}
+
+test "ditto marks don't hide a finding whose date is miswritten" with scenarios {
+  results = """
+    tail,date,hours,result,inspector
+    N2,2026-02-01,100,clean,"
+    N3,01/02/2026,100,finding,"
+
+    """
+
+  expect_files(bad_results("line 2: {runs_on}"), results: results)
+}
