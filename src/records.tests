@@ -234,6 +234,64 @@ test "whatever an extra column holds, no row is lost or changed" (
   expect week == expected
 }
 
+// Dates as an export or a person may write them. Which ones are accepted is for the reader to say.
+table DateForm | cell: Str {
+  plain        | "2026-02-01"
+  spaced       | " 2026-02-01\t"
+  midnight     | "2026-02-01 00:00:00"
+  with_t       | "2026-02-01T00:00:00"
+  milliseconds | "2026-02-01 00:00:00.000"
+  utc          | "2026-02-01Z"
+  offset       | "2026-02-01+02:00"
+  noon         | "2026-02-01 12:00:00"
+  day_first    | "01/02/2026"
+  no_such_day  | "2026-02-30"
+  in_a_remark  | "due 2026-02-01"
+  blank        | ""
+}
+
+fn DateForm.is_accepted(self) -> Bool { refusal(results: ["N1,{@cell},5,clean"]) == "accepted" }
+
+table ResultForm | cell: Str   | is_result: Bool {
+  clean          | "clean"     | true
+  finding        | "finding"   | true
+  capital        | "Finding"   | true
+  all_capitals   | " CLEAN "   | true
+  other_word     | "cracked"   | false
+  in_a_remark    | "all clean" | false
+  plural         | "findings"  | false
+  blank          | ""          | false
+}
+
+data WrittenRow { date: DateForm, result: ResultForm, remark: Remark }
+
+fn WrittenRow.line(self) -> Text { "N1,{@date.cell},5,{@result.cell}" }
+
+// With neither a date nor a result, a row can't be told from a line of a remark.
+fn WrittenRow.is_plainly_a_row(self) -> Bool { @date.is_accepted() or @result.is_result }
+
+test "however results are written, an extra column never hides one" (
+  rows: [WrittenRow; 3],
+  at: Column,
+  has_ditto_marks: Bool,
+) {
+  kept = rows.filter(row => row.is_plainly_a_row())
+  lines = ["tail,date,hours,result", "N1,2026-01-01,5,clean"] + kept.map(row => row.line())
+  var remarks: List<Str> = ["remarks", ""] + kept.map(row => row.remark.cell)
+  if has_ditto_marks { (remarks[1], remarks[remarks.size - 1]) = (`"`, `"`) }
+  results = with_column(lines.map(line => line[..]), at, remarks)
+  week = read_files(["tail\nN1", "tail,hours\nN1,9", results]) catch _ { return }
+  expect week.inspections.size == kept.size + 1
+}
+
+test "a remark's line with a row's commas is refused just if it has a date or a result" {
+  row = WrittenRow { date: each(DateForm.all), result: each(ResultForm.all), remark: :empty }
+  remark = each("see\n{row.line()},", "see\r\n,{row.line()}\r\nabove")
+  results = "tail,date,hours,result,remarks\nN1,2026-01-01,5,clean,\"{remark}\"\n"
+  expect refusal_of_files("tail\nN1", "tail,hours\nN1,9", results)
+    == if row.is_plainly_a_row() { "results: line 2: {runs_on}" } else { "accepted" }
+}
+
 test "extra columns are ignored even if they share a name" {
   names = each("notes,notes", "Notes,notes", " , ")
   results = "tail,date,hours,result,{names}\nN1,2026-01-01,5,finding,a,b\n"
