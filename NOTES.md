@@ -30,6 +30,7 @@ In a plan by intervals, the sample is the aircraft done plus those listed to ins
 - Given that, an escalation closes on the first day when every aircraft then in the fleet has been inspected clean. An aircraft is in the fleet on the day that it joins, and not on the day that it leaves. A finding still counts after its aircraft has left.
 - The plan names only the findings of the latest day that had any.
 - Tail numbers are printable ASCII. Their case, the case of column names, and spaces around a cell are ignored, and so are extra columns.
+- A date in a file may end with a time of midnight, as in `2026-02-01 00:00:00`, or with a time zone, which is ignored.
 - Files need no count row. So results that stop at the end of a row get a plan without the later findings, and hours that stop inside the last number (70 for 7000) are believed unless a result contradicts them.
 - `joined` and `left` are optional, so a heading such as `date left` is ignored as an extra column.
 - Records are refused if:
@@ -38,7 +39,7 @@ In a plan by intervals, the sample is the aircraft done plus those listed to ins
   - a tail number is twice in the fleet list or the hours, or has hours or a result but isn't in the fleet list
   - an aircraft in the fleet has no hours, or an aircraft has fewer than it had at an inspection
   - an aircraft has a result with fewer hours than any of its results of an earlier date, clean or not, however old, and even if it has left. The message gives the tail number, and the line, date and hours of both rows. If several pairs clash, it names one
-  - a quoted cell runs over several lines, and its first line and a later one each have the commas of a whole row, as when two ditto marks (") swallow the rows between them. In the results, the later line needs a date too
+  - a quoted cell runs over several lines, and its first line and a later one each have the commas of a whole row, as when two ditto marks (") swallow the rows between them. In the results, the later line also needs either a date, in any form that the planner accepts, or a cell that reads `clean` or `finding`, in capitals or not
   - a file lacks a required column, even if it has no rows, or has two of a column that the planner reads
 - These results are accepted:
   - equal hours on different dates, as for a parked aircraft

@@ -1,5 +1,6 @@
 // Reads the week's three CSV files, and refuses them if they're damaged or contradict each other.
 import csv
+import scalars
 import time { Date }
 
 pub type Tail = Text where is_tail(it), "must be a tail number, in printable ASCII"
@@ -363,7 +364,7 @@ fn check_quotes(source: Source, line: Size, cells: [Text]) {
   joined = cells.join(",")
   lines = joined.split('\n').list()
   hides_row = lines[1..].any(later => {
-    later.split(',').count() >= cells.size and (source != :results or has_date(later))
+    later.split(',').count() >= cells.size and (source != :results or has_date_or_result(later))
   })
 
   if hides_row and lines[0].split(',').count() >= cells.size {
@@ -373,6 +374,11 @@ fn check_quotes(source: Source, line: Size, cells: [Text]) {
   }
 }
 
-fn has_date(line: Str) -> Bool {
-  line.split(',').any(cell => Date.read(cell.trim()) is not none)
+fn has_date_or_result(line: Str) -> Bool {
+  line.split(',').any(cell => {
+    is_date(cell) or Outcome.from_name(cell.trim().lower_ascii()) is not none
+  })
 }
+
+// A row's dates are read by `scalars`, which knows more forms than `Date.read` does.
+fn is_date(cell: Str) -> Bool { scalars.date(cell.trim()) is not none }
