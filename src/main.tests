@@ -708,3 +708,11 @@ test "ditto marks don't hide a finding whose date is miswritten" with scenarios 
 
   expect_files(bad_results("line 2: {runs_on}"), results: results)
 }
+
+test "results whose line breaks were lost aren't taken for a clean history" with scenarios {
+  expect_files(
+    bad_results("line 1: the header seems to hold a row, since 2026-01-01 is a date"),
+    results: "tail,date,hours,result,inspector"
+      + " N1,2026-01-01,100,clean,Smith N2,2026-02-01,100,finding,Smith\n",
+  )
+}
