@@ -292,6 +292,48 @@ test "a remark's line with a row's commas is refused just if it has a date or a 
     == if row.is_plainly_a_row() { "results: line 2: {runs_on}" } else { "accepted" }
 }
 
+// What a line break may have turned into, on its way from one program to another.
+table LineBreak | text: Str {
+  kept          | "\n"
+  nothing       | ""
+  space         | " "
+  tab           | "\t"
+  comma         | ","
+  lone_return   | "\r"
+  next_line     | "\u{85}"
+  separator     | "\u{2028}"
+}
+
+type Breaks = List<LineBreak> where 1 <= it.size <= 3
+
+test "whatever becomes of the line breaks, no result is lost" (date: DateForm, breaks: Breaks) {
+  if not date.is_accepted() { return }
+  (before, after) = each(("", ""), ("Smith,", ""), ("", ",Smith"), ("", ","))
+  var results = "{before}tail,date,hours,result{after}"
+  for line_break in breaks {
+    results.add("{line_break.text}{before}N1,{date.cell},5,finding{after}")
+  }
+
+  week = read_files(["tail\nN1", "tail,hours\nN1,9", results]) catch _ {
+    expect breaks.any(line_break => line_break != :kept)
+    return
+  }
+
+  expect week.inspections.size == breaks.size
+}
+
+test "an extra heading is refused just if it's a date, and only in the results" {
+  date = each(DateForm.all)
+  (fleet, hours) = ("tail,{date.cell}\nN1,", "tail,hours,{date.cell}\nN1,9,")
+  results = "\ntail,date,hours,result,finding,{date.cell}\nN1,2026-01-01,5,clean,,"
+  expect refusal_of_files(fleet, hours, results)
+    == if date.is_accepted() {
+      "results: line 2: the header seems to hold a row, since {date.cell.trim()} is a date"
+    } else {
+      "accepted"
+    }
+}
+
 test "extra columns are ignored even if they share a name" {
   names = each("notes,notes", "Notes,notes", " , ")
   results = "tail,date,hours,result,{names}\nN1,2026-01-01,5,finding,a,b\n"
