@@ -1,6 +1,7 @@
 # Notes
 
 ## Open questions
+- **Should a heading that only ends with a date be refused too?** It isn't, since it may be a real one, such as `status on 2026-02-01`. But results that have `date` as their first column and an extra one last then get "no findings on record" if all their line breaks are lost, as in `date,tail,hours,result,inspector 2026-02-01,N2,100,finding,Smith`.
 - **May `--away` pass over an aircraft that rules 1, 2, 4 and 8 require?** The ticket says that an aircraft that's away is passed over, and doesn't mention those rules, so they win. It's still listed if it's a highest-time aircraft, if an escalation is open, or if too few others are left to fill the sample. So a plan can still name aircraft that can't be had. Passing over them would need SPEC.md to change.
 - **If a highest-time aircraft is away, should a spare be listed as well?** None is: it keeps its place in the sample, so there's no place to fill. If it stays away, the interval can still end short. The alternative is to list the next by hours too, which makes the sample larger than required.
 
@@ -41,6 +42,7 @@ In a plan by intervals, the sample is the aircraft done plus those listed to ins
   - an aircraft has a result with fewer hours than any of its results of an earlier date, clean or not, however old, and even if it has left. The message gives the tail number, and the line, date and hours of both rows. If several pairs clash, it names one
   - a quoted cell runs over several lines, and its first line and a later one each have the commas of a whole row, as when two ditto marks (") swallow the rows between them. In the results, the later line also needs either a date, in any form that the planner accepts, or a cell that reads `clean` or `finding`, in capitals or not
   - a file lacks a required column, even if it has no rows, or has two of a column that the planner reads
+  - the results have every required column, and a heading that's a date, in any form that the planner accepts, as when their line breaks were lost. The message says that the header seems to hold a row
 - These results are accepted:
   - equal hours on different dates, as for a parked aircraft
   - different hours on one date, in any order. Each is still compared with every other date's

@@ -318,9 +318,10 @@ fn read_rows<T: csv.Csv + Owned>(source: Source, text: Str, optional: [Str] = []
 fn parse_rows<T: csv.Csv + Owned>(source: Source, text: Str, optional: [Str]) -> List<Row<T>> {
   columns = csv.column_names<T>()
   strict = csv.repair(text, ',', csv.Leniency { trim_around_quotes: true })
-  numbered = number_extra_columns(strict, columns)
+  header = Header.read(strict)
+  numbered = number_extra_columns(strict, header, columns)
   var reader = csv.named_reader(numbered, ',')
-  check_quotes(source, reader.line, reader.names)
+  check_quotes(source, header.line, header.headings)
   reader.rename_columns(column_name)
 
   // This is checked even with no rows, or an export that failed would read as "no findings".
@@ -329,6 +330,8 @@ fn parse_rows<T: csv.Csv + Owned>(source: Source, text: Str, optional: [Str]) ->
       fail BadRecords { source, message: "there's no column named {column}" }
     }
   }
+
+  if source == :results { header.check_holds_no_row(source) }
 
   options = csv.RecordOptions { allow_missing: optional, trim_cells: true }
   var rows = List<Row<T>>()
@@ -342,14 +345,28 @@ fn parse_rows<T: csv.Csv + Owned>(source: Source, text: Str, optional: [Str]) ->
 
 fn column_name(heading: Str) -> Text { heading.trim().lower_ascii() }
 
+// A file's first row, as it was written. An empty file has no headings.
+data Header { line: Size, row_number: Size, headings: List<Text> }
+
+fn Header.read(text: Str) -> Header {
+  var reader = csv.reader(text, ',')
+  _ = reader.next()
+  Header { line: reader.line, row_number: reader.row_number, headings: reader.row }
+}
+
+// If a file's line breaks are lost, its rows read as extra columns.
+fn Header.check_holds_no_row(self, source: Source) {
+  date = @headings.first_where(heading => is_date(heading)) else return
+  problem = "the header seems to hold a row, since {date.trim()} is a date"
+  fail BadRecords { source, message: "line {@line}: {problem}" }
+}
+
 // The reader refuses any heading that's repeated, but that only matters for a column that's read.
-fn number_extra_columns(take text: Text, columns: [Text]) -> Text {
-  var header = csv.reader(text, ','), changes = List<csv.Change>()
-  if header.next() {
-    for at, heading in header.row {
-      if columns.has(column_name(heading)) { continue }
-      changes.push(:set(header.row_number, at, "{at}: {heading}"))
-    }
+fn number_extra_columns(take text: Text, header: Header, columns: [Text]) -> Text {
+  var changes = List<csv.Change>()
+  for at, heading in header.headings {
+    if columns.has(column_name(heading)) { continue }
+    changes.push(:set(header.row_number, at, "{at}: {heading}"))
   }
 
   if changes.is_empty() { return text }
