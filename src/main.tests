@@ -716,3 +716,12 @@ test "results whose line breaks were lost aren't taken for a clean history" with
       + " N1,2026-01-01,100,clean,Smith N2,2026-02-01,100,finding,Smith\n",
   )
 }
+
+test "a heading that only looks like left isn't ignored" with scenarios {
+  stderr = "fleetplan: fleet list: line 1: the heading of the column left has a character outside"
+    + " printable ASCII, such as a no-break space\n"
+  expect_files(
+    CommandResult { exit_code: 1, stderr },
+    fleet: "tail,left\u{a0}\nN1,2026-01-01\nN2,\nN3,\n",
+  )
+}
