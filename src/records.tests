@@ -393,3 +393,50 @@ test "extra columns, quotes and spaces never change the records" (
   expect read_files(plain_files.map(lines => restyled(lines, extras, styles)))
     == read_files(plain_files.map(lines => lines.join("\n")))
 }
+
+// Any character that isn't printable ASCII. Most of those that can't be seen are named.
+type Odd = Char where it is not ' '..='~'
+type Intruder = no_break_space | zero_width_space | byte_order_mark | tab | other(Odd)
+
+fn Intruder.text(self) -> Text {
+  match self {
+    :no_break_space => "\u{a0}"
+    :zero_width_space => "\u{200b}"
+    :byte_order_mark => "\u{feff}"
+    :tab => "\t"
+    :other(odd) => "{odd}"
+  }
+}
+
+type Intrusions = List<(Intruder, u8)> where 1 <= it.size <= 3
+
+fn intruded(heading: Str, intrusions: Intrusions) -> Text {
+  var parts = heading.char_list().map(letter => "{letter}")
+  for (intruder, at) in intrusions { parts.insert(Int(at) % (parts.size + 1), intruder.text()) }
+  parts.join("")
+}
+
+fn fleet_with(heading: Str) -> Text { "tail,\"{heading}\"\nN1,\nN2,2026-01-01" }
+
+test "an optional column is read or refused, whatever has got into its heading" (
+  intrusions: Intrusions,
+) {
+  heading = each("joined", "left", "Joined ", " LEFT")
+  (hours, results) = ("tail,hours\nN1,9\nN2,9", "tail,date,hours,result")
+  written = intruded(heading, intrusions)
+  week = read_files([fleet_with(written), hours, results]) catch e {
+    expect written.trim() != heading.trim()
+    expect e.message.contains("the column {heading.trim().lower_ascii()} ")
+    return
+  }
+
+  expect week == read_files([fleet_with(heading), hours, results])
+}
+
+test "any other extra heading is ignored, whatever has got into it" (intrusions: Intrusions) {
+  written = intruded(each("", "owner", "date left", "lef", "re-joined", "le ft"), intrusions)
+  hours = "tail,hours,left\u{a0}\nN1,9,\nN2,9,"
+  results = "tail,date,hours,result,joined\u{a0}"
+  expect read_files([fleet_with(written), hours, results])
+    == read_files(["tail\nN1\nN2", hours, results])
+}
