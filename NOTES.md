@@ -42,6 +42,7 @@ In a plan by intervals, the sample is the aircraft done plus those listed to ins
   - an aircraft has a result with fewer hours than any of its results of an earlier date, clean or not, however old, and even if it has left. The message gives the tail number, and the line, date and hours of both rows. If several pairs clash, it names one
   - a quoted cell runs over several lines, and its first line and a later one each have the commas of a whole row, as when two ditto marks (") swallow the rows between them. In the results, the later line also needs either a date, in any form that the planner accepts, or a cell that reads `clean` or `finding`, in capitals or not
   - a file lacks a required column, even if it has no rows, or has two of a column that the planner reads
+  - the fleet list has a heading that isn't read, but would be `joined` or `left` if its characters outside printable ASCII were taken out, even if it has that column too. The message names the column
   - the results have every required column, and a heading that's a date, in any form that the planner accepts, as when their line breaks were lost. The message says that the header seems to hold a row
 - These results are accepted:
   - equal hours on different dates, as for a parked aircraft

@@ -331,6 +331,7 @@ fn parse_rows<T: csv.Csv + Owned>(source: Source, text: Str, optional: [Str]) ->
     }
   }
 
+  header.check_optional_columns(source, optional)
   if source == :results { header.check_holds_no_row(source) }
 
   options = csv.RecordOptions { allow_missing: optional, trim_cells: true }
@@ -352,6 +353,26 @@ fn Header.read(text: Str) -> Header {
   var reader = csv.reader(text, ',')
   _ = reader.next()
   Header { line: reader.line, row_number: reader.row_number, headings: reader.row }
+}
+
+// An optional column isn't missed, so one whose heading only looks right would pass for an extra.
+fn Header.check_optional_columns(self, source: Source, optional: [Str]) {
+  for heading in @headings {
+    meant = column_name(printable_part(heading))
+    if optional.has(meant) and column_name(heading) != meant {
+      problem = "the heading of the column {meant} has a character outside printable ASCII"
+      fail BadRecords { source, message: "line {@line}: {problem}, such as a no-break space" }
+    }
+  }
+}
+
+fn printable_part(text: Str) -> Text {
+  var printable = ""
+  for letter in text.chars {
+    if letter is ' '..='~' { printable.push_char(letter) }
+  }
+
+  printable
 }
 
 // If a file's line breaks are lost, its rows read as extra columns.
