@@ -725,3 +725,46 @@ test "a heading that only looks like left isn't ignored" with scenarios {
     fleet: "tail,left\u{a0}\nN1,2026-01-01\nN2,\nN3,\n",
   )
 }
+
+test "hours that no aircraft could have flown are refused" with scenarios {
+  now = each("7000.00", "748.01")
+  expect_files(
+    bad_results(
+      "N3's hours go up by more than 24 a day, from 700.00 on 2027-01-06 (line 2) to {now} now"
+    ),
+    hours: "tail,hours\nN1,900\nN2,800\nN3,{now}\n",
+    results: "{header}N3,2027-01-06,700,clean\nN3,2027-01-07,740,clean\n",
+  )
+}
+
+test "files that come close to each refusal get a plan" with scenarios {
+  results = """
+    tail,date,hours,result,finding
+    N1,2027-01-07 00:00:00,876,clean,"Looked at frames
+    1, 2, 3, 4, 5, all clean"
+    N2,2026-12-01 00:00:00,770,clean,
+    N3,2027-01-06 00:00:00,700,clean,
+    N4,2027-01-05 00:00:00,100,clean,
+
+    """
+
+  stdout = """
+    Inspection plan for the interval starting 2027-01-07
+
+    Fleet: 3 aircraft
+    Required sample: 1 (30% of the fleet, rounded up)
+    Escalation: none open (no findings on record)
+
+    Inspect 1 aircraft:
+    Tail  Hours since  Last inspected  Why
+    N3          48.00  2027-01-06      most hours since inspection
+
+    """
+
+  expect_files(
+    CommandResult { stdout },
+    fleet: "tail,left,propriétaire\nN1,,\nN2,,\nN3,,\nN4,2027-01-06,\n",
+    hours: "tail,hours\nN1,900\nN2,800\nN3,748\nN4,5000\n",
+    results: results,
+  )
+}
