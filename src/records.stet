@@ -34,6 +34,7 @@ pub type Records {
   claim hours_match_fleet(@hours, @aircraft)
   claim every done in @inspections { is_sound_result(done, @date, @aircraft, @hours) }
   claim hours_never_go_down(@inspections)
+  claim every done in @inspections { could_have_flown(done, @date, @aircraft, @hours) }
 
 // The fleet isn't empty, and each aircraft is under its own tail number, with dates that can be
 // true.
@@ -74,6 +75,19 @@ spec fn hours_never_go_down(inspections: [Inspection]) -> Bool {
     every later in inspections {
       if earlier.tail == later.tail and earlier.date < later.date { earlier.hours <= later.hours }
     }
+  }
+}
+
+// If it's in the fleet, it has flown at most 24 hours on each day from the result's to today.
+spec fn could_have_flown(
+  done: Inspection,
+  today: Date,
+  listed: Map<Tail, Aircraft>,
+  hours: Map<Tail, Hours>,
+) -> Bool {
+  days = today.day_number() - done.date.day_number() + 1
+  if listed.get(done.tail) is some(aircraft) and aircraft.left is none {
+    hours.get(done.tail) is some(flown) and flown.units - done.hours.units <= days * 24 * 100
   }
 }
 

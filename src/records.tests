@@ -145,6 +145,62 @@ test "results are refused just when two of them clash, and those are named" (row
   }
 }
 
+// A result's hours are a whole number of days' flying short of 100, give or take a hundredth.
+type DaysAgo = Int where 0 <= it <= 2
+type Nudge = Int where -1 <= it <= 1
+data Flown { id: Few, days_ago: DaysAgo, full_days: Few, nudge: Nudge, result: Outcome }
+type FlownRows = List<Flown> where it.size <= 4
+
+fn Flown.date(self) -> Text { "2027-01-0{7 - @days_ago}" }
+
+fn Flown.hours(self) -> Hours { Hours.units(10_000 - @full_days * 2400 + @nudge) }
+
+// Flies around the clock from the start of the result's day to the end of January 7.
+fn Flown.is_out_of_reach(self) -> Bool {
+  var reached = @hours()
+  for _ in 7 - @days_ago..=7 { reached += 24 }
+  reached < 100
+}
+
+test "hours are refused just when they can't have been flown, and the result is named" (
+  rows: FlownRows,
+) {
+  // N2 has only just joined, and N3 has left. In this order, hours never go down.
+  (dates, hours) = (rows.map(row => -row.days_ago).sorted(), rows.sorted_by(row => row.hours()))
+  var drawn = List<Flown>()
+  for at, row in hours { drawn.push(Flown { ..row, days_ago: -dates[at] }) }
+  if each(false, true) { drawn.reverse() }
+
+  var expected: Text = "accepted"
+  for at, row in reverse drawn {
+    if row.id == 3 or not row.is_out_of_reach() { continue }
+    from = "{row.hours()} on {row.date()} (line {at + 2})"
+    expected = "results: N{row.id}'s hours go up by more than 24 a day, from {from} to 100.00 now"
+  }
+
+  lines = drawn.map(row => "n{row.id},{row.date()},{row.hours()},{row.result.name}")
+  expect expected == refusal(
+    fleet: ["N1,,", "N2,2027-01-07,", "N3,,2027-01-07"],
+    hours: ["N1,100", "N2,100", "N3,100"],
+    results: lines.map(line => line[..]),
+  )
+}
+
+test "the largest hours and the earliest date don't overflow" {
+  expect refusal(hours: ["N1,92233720368547758.07"], results: ["N1,0000-01-01,0,clean"])
+    == "results: N1's hours go up by more than 24 a day, from 0.00 on 0000-01-01 (line 2)"
+      + " to 92233720368547758.07 now"
+}
+
+test "any other refusal comes before that of hours that can't have been flown" {
+  expect refusal(results: ["N1,2027-01-07,5,clean", "N2,2026-01-01,5,clean"])
+    == "results: line 3: N2 isn't in the fleet list"
+  expect refusal(fleet: ["N1,,", "N2,,"], hours: ["N1,100", "N2,9"], results: [
+    "N1,2027-01-07,5,clean", "N2,2026-01-01,6,clean", "N2,2026-01-02,5,clean",
+  ])
+    == "results: N2's hours go down from 6.00 on 2026-01-01 (line 3) to 5.00 on 2026-01-02 (line 4)"
+}
+
 fn refusal_of_files(fleet: Str, hours: Str, results: Str) -> Text {
   _ = Records.read(day("2027-01-07"), fleet, hours, results) catch e {
     return "{e.source.name}: {e.message}"
