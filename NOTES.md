@@ -16,6 +16,7 @@
 8. An aircraft in the fleet that has no clean result since a finding in an earlier interval, when it was already in the fleet, is always shown as overdue.
 9. Being away never counts as an inspection: it makes no aircraft done, and changes no hours since or last inspection.
 10. The "Away" line names just the aircraft given, each once.
+11. No plan is made in which an aircraft in the fleet has flown more than 24 hours a day since a result.
 
 In a plan by intervals, the sample is the aircraft done plus those listed to inspect, and it's the whole fleet while an escalation is open.
 
@@ -40,6 +41,7 @@ In a plan by intervals, the sample is the aircraft done plus those listed to ins
   - a tail number is twice in the fleet list or the hours, or has hours or a result but isn't in the fleet list
   - an aircraft in the fleet has no hours, or an aircraft has fewer than it had at an inspection
   - an aircraft has a result with fewer hours than any of its results of an earlier date, clean or not, however old, and even if it has left. The message gives the tail number, and the line, date and hours of both rows. If several pairs clash, it names one
+  - an aircraft in the fleet has, since any of its results, flown more than 24 hours for each day from that result's date to the planning date, counting both. Every other refusal comes first. The message gives the tail number, its hours now, and the line, date and hours of the first such result. One result's hours aren't compared with another's for this
   - a quoted cell runs over several lines, and its first line and a later one each have the commas of a whole row, as when two ditto marks (") swallow the rows between them. In the results, the later line also needs either a date, in any form that the planner accepts, or a cell that reads `clean` or `finding`, in capitals or not
   - a file lacks a required column, even if it has no rows, or has two of a column that the planner reads
   - the fleet list has a heading that isn't read, but would be `joined` or `left` if its characters outside printable ASCII were taken out, even if it has that column too. The message names the column

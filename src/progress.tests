@@ -23,7 +23,7 @@ fn outline(percent: Percent, results: [Str], away: Str = "") -> Text {
 test "a result in this interval counts once toward the sample" {
   expect outline(75, []) == " | N1* N2 N3"
   expect outline(75, ["N4,2026-10-31,0,clean"]) == " | N1* N2 N3"
-  expect outline(75, ["N4,2026-11-01,0,clean", "N4,2027-01-07,0,clean"]) == "N4 | N1* N2"
+  expect outline(75, ["N4,2026-11-01,0,clean", "N4,2027-01-07,99,clean"]) == "N4 | N1* N2"
 }
 
 test "an aircraft that has left isn't done" {

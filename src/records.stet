@@ -222,8 +222,13 @@ fn read_results(
   listed: Map<Tail, Aircraft>,
   hours: Map<Tail, Hours>,
 ) -> List<Inspection> {
+  proved require hours_match_fleet(hours, listed)
   claim if succeeds {
     every done in result { is_sound_result(done, today, listed, hours) }
+  }
+
+  claim if succeeds {
+    every done in result { could_have_flown(done, today, listed, hours) }
   }
 
   claim if succeeds { hours_never_go_down(result) and are_results_of(result, rows) }
@@ -250,6 +255,16 @@ fn read_results(
   for tail, history in readings {
     if find_drop(history) is some((earlier, later)) {
       message = "{tail}'s hours go down from {earlier.describe()} to {later.describe()}"
+      fail BadRecords { source: :results, message }
+    }
+  }
+
+  for at, done in inspections {
+    flown = hours.get(done.tail) else continue
+    days = time.days_between(done.date, today) + 1
+    if flown - done.hours > Hours(24) * days and listed.get(done.tail)?.left is none {
+      from = Reading { date: done.date, hours: done.hours, line: rows[at].line }.describe()
+      message = "{done.tail}'s hours go up by more than 24 a day, from {from} to {flown} now"
       fail BadRecords { source: :results, message }
     }
   }

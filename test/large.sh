@@ -8,7 +8,7 @@ awk 'BEGIN {
   print "tail,date,hours,result" > "results.csv"
   for (n = 1; n <= 50000; n++) {
     print "N" n > "fleet.csv"
-    print "N" n "," 10000 + n > "hours.csv"
+    printf "N%d,%.2f\n", n, 10000 + n / 100 > "hours.csv"
     for (year = 1; year <= 10; year++)
       printf "N%d,%d-%02d-%02d,%d,clean\n", n, 2015 + year, n % 12 + 1, n % 28 + 1, year * 1000 > "results.csv"
   }
@@ -21,7 +21,7 @@ grep -q 'fleet cleared on 2021-12-28' out
 grep -q '^N50000 .* most hours since inspection$' out
 test "$(grep -c '^N[0-9]' out)" = 6250
 
-echo 'N7,2026-06-01,10005,finding' >> results.csv
+echo 'N7,2026-06-01,10000.05,finding' >> results.csv
 plan
 test "$(grep '^N[0-9]' out | cut -d' ' -f1 | sort -u | wc -l)" -eq 50000
 
@@ -35,6 +35,11 @@ expect_refusal() {
 
 echo 'N50000,2026-01-01,9999,clean' >> results.csv
 expect_refusal "10000.00 on 2025-09-21 (line 500001) to 9999.00 on 2026-01-01 (line 500004)"
+
+# Only the very last result is too recent for the hours flown since.
+sed '$s/2026-01-01,9999/2027-01-01,10000/' results.csv > recent.csv
+mv recent.csv results.csv
+expect_refusal "24 a day, from 10000.00 on 2027-01-01 (line 500004) to 10500.00 now"
 
 # One aircraft has all of the results, newest first. Comparing every pair would take far too long.
 awk 'BEGIN {
@@ -61,7 +66,7 @@ grep -qx 'Inspect 50000 aircraft:' out
 
 # With no findings, half of the fleet is done, and only the highest-time aircraft is left.
 awk -F, -v OFS=, 'NR > 1 { $4 = "clean" } 1
-  END { for (n = 1; n <= 25000; n++) print "N" n, "2027-01-01", 10000, "clean" }' results.csv > clean.csv
+  END { for (n = 1; n <= 25000; n++) print "N" n, "2026-12-01", 10000, "clean" }' results.csv > clean.csv
 mv clean.csv results.csv
 plan --start 2026-01-01 --days 730
 grep -qx 'Done in this interval: 25000 aircraft' out
