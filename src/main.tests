@@ -768,3 +768,63 @@ test "files that come close to each refusal get a plan" with scenarios {
     results: results,
   )
 }
+
+test "buying an aircraft with an old finding doesn't make the fleet overdue" with scenarios {
+  stdout = """
+    Inspection plan on 2027-01-07 for the interval 2026-11-01 to 2027-01-30
+
+    Fleet: 3 aircraft
+    Required sample: 3 (the whole fleet; normally 1, which is 30% of the fleet, rounded up)
+    Escalation: OPEN (latest finding on 2025-03-01, on N3; 2 aircraft not yet inspected clean)
+    Previous interval: 0 inspected (normal sample 1), SHORT
+
+    Done in this interval: 0 aircraft
+
+    Inspect 3 aircraft:
+    Tail  Hours since  Last inspected  Due         Why
+    N1         900.00  never           2027-01-30  escalation: not yet inspected clean; most hours
+    N2         800.00  never           2027-01-30  escalation: not yet inspected clean
+    N3         600.00  2025-03-05      2027-01-30  escalation: clean, but others aren't
+
+    """
+
+  expect_plan(
+    "--percent 30 --start 2026-11-01 --days 91",
+    ["N1,,", "N2,,", "N3,2027-01-06,"],
+    ["N1,900", "N2,800", "N3,700"],
+    ["N3,2025-03-01,100,finding", "N3,2025-03-05,100,clean"],
+    stdout,
+  )
+}
+
+test "an awaited aircraft goes by the finding that counts earliest, not the oldest" with scenarios {
+  stdout = """
+    Inspection plan on 2027-01-07 for the interval 2026-11-01 to 2027-01-30
+
+    Fleet: 4 aircraft
+    Required sample: 4 (the whole fleet; normally 2, which is 30% of the fleet, rounded up)
+    Escalation: OPEN (latest finding on 2025-06-01, on N4; 2 aircraft not yet inspected clean)
+    Previous interval: 0 inspected (normal sample 1), SHORT
+
+    Done in this interval: 0 aircraft
+
+    Inspect 4 aircraft:
+    Tail  Hours since  Last inspected  Due                 Why
+    N1         900.00  never           2026-10-31 OVERDUE  escalation: not yet inspected clean; most hours
+    N2         700.00  2025-07-01      2027-01-30          escalation: clean, but others aren't
+    N3         600.00  2025-03-05      2027-01-30          escalation: not yet inspected clean
+    N4         500.00  2025-06-05      2027-01-30          escalation: clean, but others aren't
+
+    """
+
+  expect_plan(
+    "--percent 30 --start 2026-11-01 --days 91",
+    ["N1,,", "N2,,", "N3,2027-01-06,", "N4,2026-10-31,"],
+    ["N1,900", "N2,800", "N3,700", "N4,600"],
+    [
+      "N3,2025-03-01,100,finding", "N3,2025-03-05,100,clean", "N4,2025-06-01,100,finding",
+      "N4,2025-06-05,100,clean", "N2,2025-07-01,100,clean",
+    ],
+    stdout,
+  )
+}
