@@ -81,12 +81,16 @@ fn Model.open_finding(self, on: Int) -> Int? {
 }
 
 fn Model.due(self, awaited: Airframe) -> Int {
-  counted = @findings().filter(found_on => {
-    not awaited.is_clean(found_on, today)
-      and (awaited.joined <= found_on or @open_finding(awaited.joined) is not none)
-  })
+  var counts_as_of = List<Int>()
+  for each in @aircraft {
+    for done in each.results {
+      if done.is_clean or awaited.is_clean(done.on, today) { continue }
+      if done.on < awaited.joined and @open_finding(awaited.joined) is none { continue }
+      counts_as_of.push(max(max(done.on, awaited.joined), each.joined))
+    }
+  }
 
-  @last_day(max(counted.min() else panic("the latest finding counts"), awaited.joined))
+  @last_day(counts_as_of.min() else panic("the latest finding counts"))
 }
 
 fn Model.previous_line(self, first: Int) -> Text {

@@ -6,7 +6,7 @@ import ./arrears
 import ./findings
 import ./interval { Interval }
 import ./plan { Percent, Plan }
-import ./records { Aircraft, Records, Tail }
+import ./records { Aircraft, Inspection, Records, Tail }
 import ./sampler { Escalation }
 import ./standings
 
@@ -49,13 +49,20 @@ spec fn earns_credit(week: Records, escalation: Escalation, first: Date, tail: T
   }
 }
 
-// It was already in the fleet at a finding before `first`, and has had no clean result since.
+// The finding is from before `first`, on an aircraft that had joined before then, and `tail` has
+// had no clean result since.
+spec fn is_left_unanswered(week: Records, first: Date, tail: Tail, found: Inspection) -> Bool {
+  found.result == :finding
+    and found.date < first
+    and not (week.aircraft.get(found.tail)?.joined is some(joined) and first <= joined)
+    and not findings.is_clean_since(week.inspections, tail, found.date)
+}
+
+// It was already in the fleet at such a finding.
 spec fn is_late(week: Records, first: Date, tail: Tail) -> Bool {
   week.is_in_fleet(tail) and any found in week.inspections {
-    found.result == :finding
-      and found.date < first
+    is_left_unanswered(week, first, tail, found)
       and not (week.aircraft.get(tail)?.joined is some(joined) and found.date < joined)
-      and not findings.is_clean_since(week.inspections, tail, found.date)
   }
 }
 
@@ -91,6 +98,18 @@ pub fn Progress.make(
     every tail: Tail {
       if is_late(week, interval.first, tail) {
         any visit in result.to_inspect { visit.tail == tail and visit.due < week.date }
+      }
+    }
+  }
+
+  // No aircraft is overdue for what the airline couldn't have acted on before this interval.
+  claim if succeeds {
+    every visit in result.to_inspect {
+      if visit.due < week.date {
+        not (week.aircraft.get(visit.tail)?.joined is some(joined) and interval.first <= joined)
+          and any found in week.inspections {
+            is_left_unanswered(week, interval.first, visit.tail, found)
+          }
       }
     }
   }
