@@ -1,6 +1,7 @@
 # Notes
 
 ## Open questions
+- **Should buying an aircraft bring back an old, cleared finding on another?** It still can. Say that N1's finding of 2025-01-01 was cleared the next day, and N2 joined on 2026-06-01 and has never been inspected. If N3 now joins with a finding of 2026-03-01, an escalation is judged to have been open when N2 joined. So N1's finding counts against N2 as of that day, and N2 is overdue at once. That follows the rules for due dates below, and it isn't N3's finding that counts, but it's close to what rule 12 is for. Sparing N2 would mean judging its joining day without N3's finding.
 - **Should a heading that only ends with a date be refused too?** It isn't, since it may be a real one, such as `status on 2026-02-01`. But results that have `date` as their first column and an extra one last then get "no findings on record" if all their line breaks are lost, as in `date,tail,hours,result,inspector 2026-02-01,N2,100,finding,Smith`.
 - **May `--away` pass over an aircraft that rules 1, 2, 4 and 8 require?** The ticket says that an aircraft that's away is passed over, and doesn't mention those rules, so they win. It's still listed if it's a highest-time aircraft, if an escalation is open, or if too few others are left to fill the sample. So a plan can still name aircraft that can't be had. Passing over them would need SPEC.md to change.
 - **If a highest-time aircraft is away, should a spare be listed as well?** None is: it keeps its place in the sample, so there's no place to fill. If it stays away, the interval can still end short. The alternative is to list the next by hours too, which makes the sample larger than required.
@@ -13,10 +14,11 @@
 5. Records that are damaged or contradict each other give an error, and never a plan. A file that's been cut short can't always be told from a whole one (see below).
 6. No plan is made from results in which an aircraft's hours go down from one date to a later one.
 7. An aircraft is shown as done only if a result on record earns it, and never as both done and to inspect.
-8. An aircraft in the fleet that has no clean result since a finding in an earlier interval, when it was already in the fleet, is always shown as overdue.
+8. An aircraft in the fleet that has no clean result since a finding in an earlier interval, when it was already in the fleet, is always shown as overdue, unless the aircraft that had the finding joined in this interval.
 9. Being away never counts as an inspection: it makes no aircraft done, and changes no hours since or last inspection.
 10. The "Away" line names just the aircraft given, each once.
 11. No plan is made in which an aircraft in the fleet has flown more than 24 hours a day since a result.
+12. No aircraft is overdue for a finding on one that joined in this interval.
 
 In a plan by intervals, the sample is the aircraft done plus those listed to inspect, and it's the whole fleet while an escalation is open.
 
@@ -57,8 +59,9 @@ In a plan by intervals, the sample is the aircraft done plus those listed to ins
 - The highest-time aircraft are those with the most hours now since their last inspection before this interval, or in all if there's none. So inspecting one doesn't promote the next.
 - With no escalation open, an aircraft in the fleet is done if it has any result in this interval, and counts once. Each highest-time aircraft that isn't done is listed, even if enough others are. Then others that aren't done are listed, by hours since inspection and passing over any that are away, until the sample reaches the required size.
 - With an escalation open, an aircraft is done only by a clean result that's in this interval and on a later day than the latest finding. All the others are listed.
-- An aircraft that the escalation awaits goes by the earliest finding, on any aircraft, after whose day it has no clean result. It's due on the last day of that finding's interval. Any other that's listed is due on this interval's last day.
-- For that, a finding from before the aircraft joined counts as of its joining day, and only if an escalation was open at the end of that day. That's judged by the records as they are now, so it may have been held open by an aircraft that had yet to join.
+- An aircraft that the escalation awaits goes by whichever finding counts earliest, of those on any aircraft after whose day it has no clean result. It's due on the last day of the interval in which that finding counts. Any other that's listed is due on this interval's last day.
+- For that, a finding counts as of its own day. But one from before the awaited aircraft joined counts as of its joining day, and only if an escalation was open at the end of that day. That's judged by the records as they are now, so it may have been held open by an aircraft that had yet to join.
+- Either way, a finding never counts as of a day before the aircraft that had it joined. A clean result after the finding's own day still answers it.
 - A clean result from before an aircraft joined, or on its joining day, answers an earlier finding when its due date is worked out, as it does for the escalation.
 - "Previous interval" takes the fleet on that interval's last day. It gives how many of those had any result in that interval, and the percentage of that fleet, rounded up. It ends with ", SHORT" if the first is less.
 - Aircraft done go by tail number. Aircraft to inspect go by due date, then most hours since inspection, then tail number. A due date before the planning date is followed by " OVERDUE".

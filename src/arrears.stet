@@ -5,8 +5,9 @@ import ./findings
 import ./plan { WrongAnswer }
 import ./records { Inspection, Records, Tail }
 
-// For each aircraft, the day of the earliest finding after which it has had no clean result. One
-// from before it joined counts as of its joining day, and only if it joined in an escalation.
+// For each aircraft, the earliest day as of which a finding counts that it has had no clean result
+// since. One from before it joined counts as of its joining day, and only if it joined in an
+// escalation. None counts as of a day before the aircraft that had it joined.
 pub fn owed_since(
   week: Records,
   awaiting: Set<Tail>,
@@ -20,19 +21,20 @@ pub fn owed_since(
     every tail, since in result { is_owed_since(week, joined_in_escalation, tail, since) }
   }
 
-  found_on = finding_days(week)
+  notices = deciding_notices(week)
   last_clean = clearance.last_clean_dates(week, week.date)
   var owed = Map<Tail, Date>()
   for tail in awaiting {
-    unanswered = first_from(found_on, last_clean.get(tail)) else fail WrongAnswer.wrong_awaited
-    owed[tail] = if week.aircraft.get(tail)?.joined is some(joined) and unanswered < joined {
+    unanswered = first_from(notices, last_clean.get(tail)) else fail WrongAnswer.wrong_awaited
+    owed[tail] = if week.aircraft.get(tail)?.joined is some(joined)
+        and unanswered.found_on < joined {
       if joined_in_escalation.has(tail) {
-        joined
+        max(joined, unanswered.counts_from)
       } else {
-        first_from(found_on, joined) else fail WrongAnswer.wrong_joining
+        (first_from(notices, joined) else fail WrongAnswer.wrong_joining).counts_from
       }
     } else {
-      unanswered
+      unanswered.counts_from
     }
   }
 
@@ -64,34 +66,84 @@ spec fn counts_as_of(
     return none
   }
 
-  joined = week.aircraft.get(tail)?.joined else return found.date
+  earliest = not_before_joining(week, found.tail, found.date)
+  joined = week.aircraft.get(tail)?.joined else return earliest
   if joined <= found.date {
-    found.date
+    earliest
   } else if joined_in_escalation.has(tail) {
-    joined
+    not_before_joining(week, found.tail, joined)
   } else {
     none
   }
 }
 
-fn finding_days(week: Records) -> List<Date> {
-  claim result.is_sorted()
-  claim every day: Date {
-    result.has(day)
-      == any found in week.inspections { found.result == :finding and found.date == day }
-  }
-
-  week.inspections.filter(done => done.result == :finding).map(found => found.date).sorted()
+spec fn not_before_joining(week: Records, tail: Tail, day: Date) -> Date {
+  if week.aircraft.get(tail)?.joined is some(joined) and day < joined { joined } else { day }
 }
 
-// The first of these sorted days that isn't before `from`, or with no `from`, the first of all.
-fn first_from(days: [Date], from: Date?) -> Date? {
-  proved require days.is_sorted()
-  claim if result is some(first) { days.has(first) and not (from is some(day) and first < day) }
-  claim every day in days {
-    (from is some(earliest) and day < earliest) or (result is some(first) and first <= day)
+// A finding's own day, which a clean result has to follow, and the first day that it can count.
+data Notice { found_on: Date, counts_from: Date }
+
+fn Notice.of(week: Records, found: Inspection) -> Notice {
+  joined = week.aircraft.get(found.tail)?.joined else found.date
+  Notice { found_on: found.date, counts_from: max(found.date, joined) }
+}
+
+// A finding can't decide a due date if another is no older, and counts no later. Without those,
+// the rest are in order by both of their days.
+fn deciding_notices(week: Records) -> List<Notice> {
+  claim are_in_order(result)
+  claim every notice in result {
+    any found in week.inspections {
+      found.result == :finding and Notice.of(week, found) == notice
+    }
   }
 
-  earliest = from else return days.first()
-  days.get(days.partition_point(day => day < earliest))
+  claim every found in week.inspections {
+    if found.result == :finding { is_covered(Notice.of(week, found), result) }
+  }
+
+  finds = week.inspections.filter(done => done.result == :finding)
+  sorted = finds.map(found => Notice.of(week, found)).sorted_by(notice => notice.counts_from)
+  var deciding = List<Notice>()
+  for at, notice in sorted {
+    invariant are_in_order(deciding) and every kept in deciding { sorted[..at].has(kept) }
+    invariant every seen in sorted[..at] { is_covered(seen, deciding) }
+
+    if deciding.last() is some(last) and notice.found_on <= last.found_on { continue }
+    deciding.push(notice)
+  }
+
+  deciding
+}
+
+spec fn are_in_order(notices: [Notice]) -> Bool {
+  every j in 0..notices.size {
+    every i in 0..j {
+      notices[i].found_on <= notices[j].found_on
+        and notices[i].counts_from <= notices[j].counts_from
+    }
+  }
+}
+
+spec fn is_covered(notice: Notice, others: [Notice]) -> Bool {
+  any other in others {
+    notice.found_on <= other.found_on and other.counts_from <= notice.counts_from
+  }
+}
+
+// The first of these that wasn't found before `from`, or with no `from`, the first of all.
+fn first_from(notices: [Notice], from: Date?) -> Notice? {
+  proved require are_in_order(notices)
+  claim if result is some(first) {
+    notices.has(first) and not (from is some(day) and first.found_on < day)
+  }
+
+  claim every notice in notices {
+    (from is some(earliest) and notice.found_on < earliest)
+      or (result is some(first) and first.counts_from <= notice.counts_from)
+  }
+
+  earliest = from else return notices.first()
+  notices.get(notices.partition_point(notice => notice.found_on < earliest))
 }

@@ -36,3 +36,34 @@ test "a sampler that says an aircraft joined outside the open escalation is refu
   Sampling.joined_in_escalation.answer_next(Set())
   expect n2_owes_since("2026-12-20", []) fails WrongAnswer.wrong_joining
 }
+
+// Since when N2 has owed a clean inspection, if N3 joined on September 1 with a finding of March 1.
+fn owes_after_purchase(joined: Str, results: [Str]) -> Text {
+  fleet = ["N1,,", "N2,{joined},", "N3,2026-09-01,"]
+  history = ["N3,2026-03-01,0,finding", "N3,2026-03-02,0,clean"] + results
+  week = records_of(fleet, ["N1,9", "N2,9", "N3,9"], history)
+  made = Plan.make(week, 25)
+  :open(_, awaiting) = made.escalation else panic("N2 hasn't answered the latest finding")
+  "{owed_since(week, awaiting, made.joined_in_escalation).get("N2") else panic("N2 is awaited")}"
+}
+
+test "a finding counts from the later of the two aircraft's joining days" {
+  expect owes_after_purchase(each("", "2026-02-01", "2026-08-31"), []) == "2026-09-01"
+  expect owes_after_purchase("2026-09-02", []) == "2026-09-02"
+}
+
+test "a clean result from before the purchase answers the finding that came with it" {
+  expect owes_after_purchase("", ["N2,2026-03-02,0,clean", "N1,2026-12-01,0,finding"])
+    == "2026-12-01"
+}
+
+test "a finding on the fleet's own aircraft still counts from its day, after a purchase" {
+  expect owes_after_purchase("", ["N1,2026-02-01,0,finding"]) == "2026-02-01"
+  expect owes_after_purchase("", ["N1,2026-04-01,0,finding"]) == "2026-04-01"
+}
+
+// NOTES.md asks whether it should.
+test "a cleared finding counts against one that joined while a later purchase's finding was open" {
+  cleared = ["N1,2025-01-01,0,finding", "N1,2025-01-02,0,clean"]
+  expect owes_after_purchase("2026-06-01", cleared) == "2026-06-01"
+}

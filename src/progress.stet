@@ -66,6 +66,12 @@ spec fn is_late(week: Records, first: Date, tail: Tail) -> Bool {
   }
 }
 
+// It has left such a finding unanswered, and had itself joined before `first`.
+spec fn can_be_overdue(week: Records, first: Date, tail: Tail) -> Bool {
+  not (week.aircraft.get(tail)?.joined is some(joined) and first <= joined)
+    and any found in week.inspections { is_left_unanswered(week, first, tail, found) }
+}
+
 pub fn Progress.make(
   week: Records,
   percent: Percent,
@@ -105,12 +111,7 @@ pub fn Progress.make(
   // No aircraft is overdue for what the airline couldn't have acted on before this interval.
   claim if succeeds {
     every visit in result.to_inspect {
-      if visit.due < week.date {
-        not (week.aircraft.get(visit.tail)?.joined is some(joined) and interval.first <= joined)
-          and any found in week.inspections {
-            is_left_unanswered(week, interval.first, visit.tail, found)
-          }
-      }
+      if visit.due < week.date { can_be_overdue(week, interval.first, visit.tail) }
     }
   }
 
@@ -131,6 +132,12 @@ pub fn Progress.make(
     arrears.owed_since(week, awaiting, basis.joined_in_escalation)
   } else {
     Map<Tail, Date>()
+  }
+
+  prove every tail, since in owed {
+    if since < interval.first { can_be_overdue(week, interval.first, tail) }
+  } by {
+    arrears_are_old(week, basis.joined_in_escalation, interval.first, tail, since)
   }
 
   chosen = choose(basis, interval, done, highest)
@@ -220,6 +227,10 @@ fn schedule(
   claim result.size == chosen.size
   claim if chosen.all_distinct(tail => tail) { result.all_distinct(visit => visit.tail) }
   claim every visit in result { chosen.has(visit.tail) }
+  claim every visit in result {
+    visit.due == interval.last or (owed.get(visit.tail) is some(since) and since < interval.first)
+  }
+
   claim every tail in chosen {
     any visit in result {
       visit.tail == tail
@@ -284,4 +295,15 @@ proof fn late_is_awaited(week: Records, basis: Plan, first: Date, tail: Tail) {
   claim if is_late(week, first, tail) {
     basis.escalation is :open(_, awaiting) and awaiting.has(tail)
   }
+}
+
+proof fn arrears_are_old(
+  week: Records,
+  joined_in_escalation: Set<Tail>,
+  first: Date,
+  tail: Tail,
+  since: Date,
+) {
+  require arrears.is_owed_since(week, joined_in_escalation, tail, since)
+  claim if since < first { can_be_overdue(week, first, tail) }
 }
