@@ -3,8 +3,6 @@
 ## Open questions
 - **Should buying an aircraft bring back an old, cleared finding on another?** It still can. Say that N1's finding of 2025-01-01 was cleared the next day, and N2 joined on 2026-06-01 and has never been inspected. If N3 now joins with a finding of 2026-03-01, an escalation is judged to have been open when N2 joined. So N1's finding counts against N2 as of that day, and N2 is overdue at once. That follows the rules for due dates below, and it isn't N3's finding that counts, but it's close to what rule 12 is for. Sparing N2 would mean judging its joining day without N3's finding.
 - **Should a heading that only ends with a date be refused too?** It isn't, since it may be a real one, such as `status on 2026-02-01`. But results that have `date` as their first column and an extra one last then get "no findings on record" if all their line breaks are lost, as in `date,tail,hours,result,inspector 2026-02-01,N2,100,finding,Smith`.
-- **May `--away` pass over an aircraft that rules 1, 2, 4 and 8 require?** The ticket says that an aircraft that's away is passed over, and doesn't mention those rules, so they win. It's still listed if it's a highest-time aircraft, if an escalation is open, or if too few others are left to fill the sample. So a plan can still name aircraft that can't be had. Passing over them would need SPEC.md to change.
-- **If a highest-time aircraft is away, should a spare be listed as well?** None is: it keeps its place in the sample, so there's no place to fill. If it stays away, the interval can still end short. The alternative is to list the next by hours too, which makes the sample larger than required.
 
 ## Rules that must always hold
 1. The aircraft with the most hours since its last inspection is always in the sample. In a plan by intervals, that means each highest-time aircraft.
@@ -70,7 +68,8 @@ In a plan by intervals, the sample is the aircraft done plus those listed to ins
 ### Aircraft that are away
 - `--away TAIL` may be given many times, with or without intervals. Case is ignored, and a tail number that's given twice counts once.
 - An aircraft that's away is passed over, and the next by hours takes its place, with the usual row.
-- It's still listed, and counts toward the sample, if it has or ties for the most hours (by intervals, if it's a highest-time aircraft), or if an escalation is open. Its row, due date and place in the table are as usual.
+- Rules 1, 2, 4 and 8 come first, so a plan can name aircraft that can't be had. One is still listed, and counts toward the sample, if it has or ties for the most hours (by intervals, if it's a highest-time aircraft), or if an escalation is open. Its row, due date and place in the table are as usual.
+- One that's still listed gets no spare, even if it's a highest-time aircraft. If it stays away, the interval can end short.
 - If the aircraft that aren't away can't fill the sample, those that are away make up just the shortfall, most hours first.
 - One that's done in this interval stays done, and still counts.
 - A line such as "Away: N10, N2" ends the block that begins with "Fleet", whose other lines don't change. It has every aircraft given, listed or not, in capitals and in alphabetical order. Without the option, there's no such line.
