@@ -45,7 +45,12 @@ Tail    Hours since  Last inspected  Due         Why
 N105FA      1620.00  2026-06-08      2027-01-30  next by hours, to fill the sample
 ```
 
-The highest-time aircraft are those with the most hours now since their last inspection before this interval, so inspecting one doesn't promote the next. Here that's N102FA, which is done. An aircraft that an escalation awaits is due at the end of the interval of the earliest finding that it hasn't answered, and is marked OVERDUE after that.
+The highest-time aircraft are those with the most hours now since their last inspection before this interval, so inspecting one doesn't promote the next. Here that's N102FA, which is done. An aircraft that an escalation awaits is due at the end of the interval of the earliest finding that it hasn't answered, and is marked OVERDUE after that. For this, a finding never counts as of a day before the aircraft that had it joined.
+
+Two limits to know of:
+
+- **An earlier operator's inspection in this interval counts as done.** It fills a place in the sample, though it was before the aircraft joined.
+- **A highest-time aircraft that was missed isn't marked overdue.** If it's in the next interval's sample, it just gets that interval's due date.
 
 ### Aircraft that are away
 If an aircraft can't be had, as when it's in storage or out on lease, add `--away TAIL`. Give it once for each aircraft, with or without intervals. The planner passes over it, and the next by hours takes its place. With `--away n101fa`, the first example gives:
@@ -75,16 +80,17 @@ Being away is never an inspection, and doesn't shrink the fleet or the required 
 ### The files
 | File | Columns | |
 |-|-|-|
-| Fleet list | `tail`, and optionally `joined` and `left` | When an aircraft leaves, keep its row and fill in `left`. Give a new one its `joined` date, or it reopens the last escalation. |
-| Flight hours | `tail`, `hours` | Each aircraft's total airframe hours now. |
+| Fleet list | `tail`, and optionally `joined` and `left` | When an aircraft leaves, keep its row and fill in `left`. Give a new one its `joined` date, or it reopens the last escalation. An aircraft that comes back keeps its first `joined`, and has `left` cleared. |
+| Flight hours | `tail`, `hours` | Each aircraft's total airframe hours now. One in the fleet can't have flown more than 24 hours a day since any of its results, counting both that day and the planning date. |
 | Results | `tail`, `date`, `hours`, `result` | The whole history, in any order. `hours` is the airframe's total at the inspection, and `result` is `clean` or `finding`. An aircraft's hours can't go down from one date to a later one. |
 
-Each file is CSV with a header row. Dates are written as 2027-01-07. Hours and the percentage can have two decimal places.
+Each file is CSV with a header row. Dates are written as 2027-01-07. Hours and the percentage can have two decimal places. A point in hours is always a decimal point, so 12.500 is twelve and a half.
 
-Check your exports for two things that the planner can't see:
+Check your exports for three things that the planner can't see:
 
 - **A file that was cut short can pass for a whole one.** The plan then misses the findings that were cut off, or believes 70 hours where 7000 were meant.
 - **A heading such as "date left" is ignored,** like any other extra column. Unless it's `left`, an aircraft that has left and still has hours can take a place in the sample.
+- **Lost line breaks can hide every result if `date` is the first column** and the last is an extra one. With `date` anywhere else, such a file is refused.
 
 ### Exit codes
 The exit code is 0 for a plan, even one that's escalated, short or overdue, 1 for bad records, 2 for a bad option or a file that can't be read, and 3 if the output was lost. 4 and 101 mean a fault in the program, such as a wrong answer from the Rust.
@@ -97,8 +103,9 @@ It's **proved** that a plan is only made from records that hold every row of the
 - No tail number is twice in the fleet list or the hours, and each one with hours or a result is in the fleet list.
 - Every aircraft in the fleet has hours, and no aircraft's are fewer than it had at an inspection.
 - No aircraft's hours go down from one date to a later one.
+- No aircraft in the fleet has flown more than 24 hours a day since a result, counting both its date and the planning date.
 
-The proof starts from rows. Reading the files, turning them into rows and refusing a damaged row or header are **only tested**: by examples, and on generated files with extra columns, spaces and stray quotes. A file that was cut short can pass for a whole one. It's also only tested that good records are accepted, and that a refusal gives the right reason.
+The proof starts from rows. Reading the files, turning them into rows and refusing a damaged row or header are **only tested**: by examples, and on generated files with extra columns, spaces, stray quotes, lost line breaks and odd characters in headings. A file that was cut short can pass for a whole one. It's also only tested that good records are accepted, and that a refusal gives the right reason.
 
 ### The plan
 The sampling state is in Rust (src/sampler.rs), where nothing is proved. So the planner compares the Rust's answers with the records. These rules are **checked on every run**, and it's proved that no plan is made unless they hold:
@@ -126,9 +133,10 @@ The same checks run, and the planner then gives credit for what's done. The samp
 - An aircraft is done if, and only if, it's in the fleet and has a result in this interval. While an escalation is open, that result has to be clean, and on a later day than every finding.
 - No aircraft is in the sample twice, or is both done and to inspect, and each is in the fleet.
 - The sample has every highest-time aircraft, is at least the required percentage of the fleet, and is the whole fleet while an escalation is open.
-- An aircraft in the fleet is listed as overdue if it has had no clean result since a finding in an earlier interval, when it was already in the fleet.
+- An aircraft in the fleet is listed as overdue if it has had no clean result since a finding in an earlier interval, when it was already in the fleet, unless the aircraft that had the finding joined in this interval.
+- An aircraft is only overdue if it joined before this interval, and has had no clean result since a finding in an earlier interval, on an aircraft that also joined before this one. So findings on one that joined in this interval are never enough.
 
-These are **only tested**, against a model on generated histories: the exact due dates, and that no other aircraft is wrongly overdue; which aircraft fill the sample, and that there are no more than it needs; the order of both tables; and the previous interval's figures. Whether an escalation was open on the day that an aircraft joined is taken on the Rust's word, and is only tested too.
+These are **only tested**, against a model on generated histories: the exact due dates, and whether an aircraft is overdue for a finding from before it joined; which aircraft fill the sample, and that there are no more than it needs; the order of both tables; and the previous interval's figures. Whether an escalation was open on the day that an aircraft joined is taken on the Rust's word, and is only tested too.
 
 ### With aircraft away
 All of the above holds whichever aircraft are away. So it's **proved** that being away makes no aircraft done, and changes no hours since or last inspection. It's also **proved** that:
