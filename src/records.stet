@@ -1,6 +1,5 @@
 // Reads the week's three CSV files, and refuses them if they're damaged or contradict each other.
 import csv
-import scalars
 import time { Date }
 
 pub type Tail = Text where is_tail(it), "must be a tail number, in printable ASCII"
@@ -447,5 +446,16 @@ fn has_date_or_result(line: Str) -> Bool {
   })
 }
 
-// A row's dates are read by `scalars`, which knows more forms than `Date.read` does.
-fn is_date(cell: Str) -> Bool { scalars.date(cell.trim()) is not none }
+data DateCell { date: Date }
+
+DateCell is csv.Csv
+
+// This asks the CSV reader, which accepts more forms of date than `Date.read` does. Asking is slow,
+// but they all begin with the plain form.
+fn is_date(cell: Str) -> Bool {
+  text = cell.trim()
+  if Date.read(text.first_bytes("YYYY-MM-DD".size)) is none { return false }
+  quoted = text.replace(`"`, `""`)
+  _ = csv.decode<DateCell>("date\n\"{quoted}\"", ',') catch _ { return false }
+  true
+}

@@ -300,6 +300,10 @@ table DateForm | cell: Str {
   utc          | "2026-02-01Z"
   offset       | "2026-02-01+02:00"
   noon         | "2026-02-01 12:00:00"
+  then_words   | "2026-02-01 or later"
+  slashes      | "2026/02/01"
+  compact      | "20260201"
+  unpadded     | "2026-2-1"
   day_first    | "01/02/2026"
   no_such_day  | "2026-02-30"
   in_a_remark  | "due 2026-02-01"
