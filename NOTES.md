@@ -1,9 +1,5 @@
 # Notes
 
-## Open questions
-- **Should buying an aircraft bring back an old, cleared finding on another?** It still can. Say that N1's finding of 2025-01-01 was cleared the next day, and N2 joined on 2026-06-01 and has never been inspected. If N3 now joins with a finding of 2026-03-01, an escalation is judged to have been open when N2 joined. So N1's finding counts against N2 as of that day, and N2 is overdue at once. That follows the rules for due dates below, and it isn't N3's finding that counts, but it's close to what rule 12 is for. Sparing N2 would mean judging its joining day without N3's finding.
-- **Should a heading that only ends with a date be refused too?** It isn't, since it may be a real one, such as `status on 2026-02-01`. But results that have `date` as their first column and an extra one last then get "no findings on record" if all their line breaks are lost, as in `date,tail,hours,result,inspector 2026-02-01,N2,100,finding,Smith`.
-
 ## Rules that must always hold
 1. The aircraft with the most hours since its last inspection is always in the sample. In a plan by intervals, that means each highest-time aircraft.
 2. The sample is never smaller than the required percentage of the fleet, rounded up.

@@ -47,8 +47,9 @@ N105FA      1620.00  2026-06-08      2027-01-30  next by hours, to fill the samp
 
 The highest-time aircraft are those with the most hours now since their last inspection before this interval, so inspecting one doesn't promote the next. Here that's N102FA, which is done. An aircraft that an escalation awaits is due at the end of the interval of the earliest finding that it hasn't answered, and is marked OVERDUE after that. For this, a finding never counts as of a day before the aircraft that had it joined.
 
-Two limits to know of:
+Three limits to know of:
 
+- **An old, cleared finding can count against an aircraft that joined while a later purchase's finding was open.** Buying an aircraft can therefore make another overdue at once.
 - **An earlier operator's inspection in this interval counts as done.** It fills a place in the sample, though it was before the aircraft joined.
 - **A highest-time aircraft that was missed isn't marked overdue.** If it's in the next interval's sample, it just gets that interval's due date.
 
@@ -90,7 +91,7 @@ Check your exports for three things that the planner can't see:
 
 - **A file that was cut short can pass for a whole one.** The plan then misses the findings that were cut off, or believes 70 hours where 7000 were meant.
 - **A heading such as "date left" is ignored,** like any other extra column. Unless it's `left`, an aircraft that has left and still has hours can take a place in the sample.
-- **Lost line breaks can hide every result if `date` is the first column** and the last is an extra one. With `date` anywhere else, such a file is refused.
+- **Lost line breaks can hide every result if `date` is the first column** and the last is an extra one, since a heading that only ends with a date is accepted. With `date` anywhere else, such a file is refused.
 
 ### Exit codes
 The exit code is 0 for a plan, even one that's escalated, short or overdue, 1 for bad records, 2 for a bad option or a file that can't be read, and 3 if the output was lost. 4 and 101 mean a fault in the program, such as a wrong answer from the Rust.

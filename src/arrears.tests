@@ -62,7 +62,7 @@ test "a finding on the fleet's own aircraft still counts from its day, after a p
   expect owes_after_purchase("", ["N1,2026-04-01,0,finding"]) == "2026-04-01"
 }
 
-// NOTES.md asks whether it should.
+// README.md gives this as a limit.
 test "a cleared finding counts against one that joined while a later purchase's finding was open" {
   cleared = ["N1,2025-01-01,0,finding", "N1,2025-01-02,0,clean"]
   expect owes_after_purchase("2026-06-01", cleared) == "2026-06-01"
