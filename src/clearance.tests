@@ -59,8 +59,7 @@ fn printed_status(fleet: [Drawn]) -> Text {
     }
   }
 
-  week =
-    records_of(listed.map(row => row[..]), hours.map(row => row[..]), results.map(row => row[..]))
+  week = records_of(listed, hours, results)
   "{report.text(Plan.make(week, 25)).lines()[4]}"
 }
 

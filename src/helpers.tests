@@ -6,7 +6,7 @@ pub fn day(text: Str) -> Date { Date.read(text) else panic("a test's dates are v
 pub fn tails_of(text: Str) -> Set<Tail> { Set.of(text.words().map(tail => Tail(tail))) }
 
 // Reads these rows, below each file's usual header, for a plan on 2027-01-07.
-pub fn records_of(fleet: [Str], hours: [Str], results: [Str]) -> Records {
+pub fn records_of(fleet: [Text], hours: [Text], results: [Text]) -> Records {
   Records.read(
     day("2027-01-07"),
     "tail,joined,left\n{fleet.join("\n")}",

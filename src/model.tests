@@ -84,8 +84,7 @@ fn Model.check(self, percent: Percent, is_reversed: Bool, is_away: [Bool; 10]) {
   }
 
   results = if is_reversed { @results.reversed() } else { copy @results }
-  week =
-    records_of(fleet.map(row => row[..]), hours.map(row => row[..]), results.map(row => row[..]))
+  week = records_of(fleet, hours, results)
   made = Plan.make(week, percent)
   expect made.sample == @sample(percent)
   expect made.fleet.map((_, standing) => standing.hours_since.units)

@@ -7,7 +7,7 @@ expect required_size(7, 100) == 7  // In floating point, this comes to just over
 expect required_size(0.01, 1) == 1
 expect required_size(100, 9) == 9
 
-fn three_aircraft(results: [Str] = []) -> Records {
+fn three_aircraft(results: [Text] = []) -> Records {
   records_of(["N1,,", "N2,,", "N3,,"], ["N1,10", "N2,30", "N3,20"], results)
 }
 
@@ -120,7 +120,7 @@ test "an escalation that's closed before the aircraft with the finding joined is
 }
 
 // N1 and N2 had findings on March 1, and only N3 has been inspected clean on a later day.
-const awaiting_two: [Str] = [
+const awaiting_two: [Text] = [
   "N3,2026-02-01,0,finding",
   "N1,2026-03-01,0,finding",
   "N1,2026-03-01,0,clean",

@@ -3,18 +3,18 @@ import ./helpers { day, records_of, tails_of }
 // The interval is from 2026-11-01 to 2027-01-30, and the aircraft have flown 400 to 100 hours.
 fn progress_of(
   percent: Percent,
-  results: [Str],
+  results: [Text],
   n9: Str = "N9,,2026-12-31",
   away: Str = "",
 ) -> Progress {
-  fleet: [Str] = ["N4,,", "N3,,", "N2,,", "N1,,", n9]
+  fleet: [Text] = ["N4,,", "N3,,", "N2,,", "N1,,", n9]
   week = records_of(fleet, ["N1,400", "N2,300", "N3,200", "N4,100"], results)
   interval = Interval.holding(week.date, day("2026-11-01"), 91) else panic("it's in range")
   Progress.make(week, percent, interval, tails_of(away))
 }
 
 // Gives the aircraft done, and then those to inspect, with a star for the most hours.
-fn outline(percent: Percent, results: [Str], away: Str = "") -> Text {
+fn outline(percent: Percent, results: [Text], away: Str = "") -> Text {
   made = progress_of(percent, results, away: away)
   listed = made.to_inspect.map(visit => "{visit.tail}{if visit.has_most { "*" } else { "" }}")
   "{made.done.join(" ")} | {listed.join(" ")}"
@@ -36,18 +36,18 @@ test "inspecting the highest-time aircraft doesn't promote the next" {
 }
 
 test "each highest-time aircraft is listed, even if enough others are done" {
-  results = ["N4,2026-12-01,0,clean", "N3,2026-12-01,0,clean", "N1,2026-10-31,100,clean"]
+  results: [Text] = ["N4,2026-12-01,0,clean", "N3,2026-12-01,0,clean", "N1,2026-10-31,100,clean"]
   expect outline(25, results) == "N3 N4 | N1* N2*"
 }
 
 test "in an escalation, only a clean result of this interval that follows the finding is done" {
-  results = ["N1,2026-12-01,0,finding", "N2,2026-12-01,0,clean", "N3,2026-12-02,0,clean"]
+  results: [Text] = ["N1,2026-12-01,0,finding", "N2,2026-12-01,0,clean", "N3,2026-12-02,0,clean"]
   expect outline(25, results) == "N3 | N1 N2 N4"
   expect outline(25, ["N4,2026-10-01,0,finding", "N2,2026-10-31,0,clean"]) == " | N1* N3 N4 N2"
 }
 
 test "an awaited aircraft is due at the end of its finding's interval, and others at this one's" {
-  results = [
+  results: [Text] = [
     "N4,2026-08-01,0,finding",
     "N2,2026-08-02,0,clean",
     "N4,2026-08-02,0,finding",
@@ -59,7 +59,7 @@ test "an awaited aircraft is due at the end of its finding's interval, and other
 }
 
 test "the previous interval counts each aircraft with any result in it once" {
-  results = [
+  results: [Text] = [
     "N1,2026-08-01,0,clean",
     "N2,2026-08-02,0,clean",
     "N2,2026-09-01,0,clean",
@@ -71,7 +71,7 @@ test "the previous interval counts each aircraft with any result in it once" {
 }
 
 test "the previous interval takes the fleet on its last day" {
-  results = ["N9,2026-09-01,0,clean"]
+  results: [Text] = ["N9,2026-09-01,0,clean"]
   expect progress_of(50, results, each("N9,,2026-11-01", "N9,2026-10-31,2026-11-01")).previous
     == Tally { inspected: 1, required: 3 }
   expect progress_of(50, results, each("N9,,2026-10-31", "N9,2026-11-01,2026-12-31")).previous
@@ -94,7 +94,7 @@ test "once the highest-time aircraft is done, the one with the most hours today 
 }
 
 test "in an escalation, an aircraft that's away is still listed, and still overdue" {
-  results = ["N4,2026-10-01,0,finding", "N1,2026-12-01,0,clean", "N2,2026-10-02,0,clean"]
+  results: [Text] = ["N4,2026-10-01,0,finding", "N1,2026-12-01,0,clean", "N2,2026-10-02,0,clean"]
   made = progress_of(25, results, away: "N1 N2 N3")
   expect made.done == ["N1"]
   expect made.to_inspect.map(visit => "{visit.tail} {visit.due}")

@@ -1,6 +1,6 @@
 import ./helpers { day, records_of }
 
-fn refusal(fleet: [Str] = ["N1,,"], hours: [Str] = ["N1,100"], results: [Str] = []) -> Text {
+fn refusal(fleet: [Text] = ["N1,,"], hours: [Text] = ["N1,100"], results: [Text] = []) -> Text {
   _ = records_of(fleet, hours, results) catch e { return "{e.source.name}: {e.message}" }
   "accepted"
 }
@@ -137,7 +137,7 @@ test "results are refused just when two of them clash, and those are named" (row
     answer = refusal(
       fleet: ["N1,,", "N2,2026-02-01,", "N3,,2026-02-01"],
       hours: ["N1,3", "N2,3"],
-      results: lines[..size].map(line => line[..]),
+      results: lines[..size],
     )
 
     expected = clashes(rows[..size])
@@ -182,7 +182,7 @@ test "hours are refused just when they can't have been flown, and the result is 
   expect expected == refusal(
     fleet: ["N1,,", "N2,2027-01-07,", "N3,,2027-01-07"],
     hours: ["N1,100", "N2,100", "N3,100"],
-    results: lines.map(line => line[..]),
+    results: lines,
   )
 }
 
@@ -247,7 +247,7 @@ table Remark | cell: Str                    | is_stray: Bool {
   inches     | `crack 2"`                   | true
 }
 
-const plain_files: [[Str; 4]; 3] = [
+const plain_files: [[Text; 4]; 3] = [
   ["tail,joined,left", "N1,,", "N2,2026-01-01,", "N3,,2026-05-01"],
   ["tail,hours", "N1,9", "N2,8", "N3,7"],
   [
@@ -257,7 +257,7 @@ const plain_files: [[Str; 4]; 3] = [
 ]
 
 // Puts another cell in each line, before the column `at`, or at the end.
-fn with_column(lines: [Str], at: Size, added: [Str]) -> Text {
+fn with_column(lines: [Text], at: Size, added: [Text]) -> Text {
   var text = ""
   for i, line in lines {
     var cells = line.split(',').list()
@@ -337,9 +337,9 @@ test "however results are written, an extra column never hides one" (
 ) {
   kept = rows.filter(row => row.is_plainly_a_row())
   lines = ["tail,date,hours,result", "N1,2026-01-01,5,clean"] + kept.map(row => row.line())
-  var remarks: List<Str> = ["remarks", ""] + kept.map(row => row.remark.cell)
+  var remarks: List<Text> = ["remarks", ""] + kept.map(row => row.remark.cell)
   if has_ditto_marks { (remarks[1], remarks[remarks.size - 1]) = (`"`, `"`) }
-  results = with_column(lines.map(line => line[..]), at, remarks)
+  results = with_column(lines, at, remarks)
   week = read_files(["tail\nN1", "tail,hours\nN1,9", results]) catch _ { return }
   expect week.inspections.size == kept.size + 1
 }
@@ -427,7 +427,7 @@ data Extra { heading: Heading, at: Column }
 type Extras = List<Extra> where it.size <= 3
 
 // Writes one of the plain files with these extra columns, and each of its own cells in a style.
-fn restyled(lines: [Str], extras: [Extra], styles: [Style; 5]) -> Text {
+fn restyled(lines: [Text], extras: [Extra], styles: [Style; 5]) -> Text {
   var text = "", written = 0
   for i, line in lines {
     var cells = List<Text>()

@@ -12,7 +12,7 @@ test "the printed table is the sample, whatever its tail numbers" (names: Names,
     hours.push("{cell},{name.size * 97}")
   }
 
-  made = Plan.make(records_of(fleet.map(row => row[..]), hours.map(row => row[..]), []), percent)
+  made = Plan.make(records_of(fleet, hours, []), percent)
   printed = text(made)
   (_, some(listing)) = printed.cut_text("\nInspect {made.sample.size} aircraft:\n") else {
     panic("the table's title is missing")

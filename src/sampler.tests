@@ -4,7 +4,7 @@ import sim
 import tasks
 import ./helpers { day, records_of }
 
-fn standing_after(results: [Str]) -> Standing {
+fn standing_after(results: [Text]) -> Standing {
   Sampler.of(records_of(["N1,,"], ["N1,1000.5"], results)).standing("N1")
 }
 
@@ -13,12 +13,12 @@ test "all the hours count for an aircraft that's never been inspected" {
 }
 
 test "hours count from the latest inspection, whatever the order of the rows" {
-  rows = ["N1,2025-12-31,100,clean", "N1,2026-02-01,900,finding", "N1,2026-02-01,890,clean"]
+  rows: [Text] = ["N1,2025-12-31,100,clean", "N1,2026-02-01,900,finding", "N1,2026-02-01,890,clean"]
   expect standing_after(each(rows.map(row => row), rows.reversed()))
     == Standing { last_inspected: day("2026-02-01"), hours_since: 100.5 }
 }
 
-fn sample_of(hours: [Str], size: Size, results: [Str] = []) -> List<Text> {
+fn sample_of(hours: [Text], size: Size, results: [Text] = []) -> List<Text> {
   week = records_of(["N4,,", "N3,,", "N2,,", "N1,,", "N9,,2026-01-01"], hours, results)
   Sampler.of(week).sample(week.fleet(), size)
 }
@@ -65,15 +65,15 @@ test "the guard stops a sample that has a tail number twice" {
 }
 
 test "a finding puts the whole fleet in the sample, even an aircraft that's since been clean" {
-  results = ["N1,2026-03-01,4,finding", "N2,2026-03-02,3,clean"]
+  results: [Text] = ["N1,2026-03-01,4,finding", "N2,2026-03-02,3,clean"]
   expect sample_of(["N1,4", "N2,3", "N3,2", "N4,1"], 1, results) == ["N3", "N4", "N1", "N2"]
 }
 
 // Describes the escalation after a finding on N1 on 2026-03-01, and then these results.
-fn escalation_after(results: [Str], others: [Str] = ["N2,,"]) -> Text {
+fn escalation_after(results: [Text], others: [Text] = ["N2,,"]) -> Text {
   fleet = ["N1,,"] + others
   hours = fleet.map(row => "{row.cut(',').0},100")
-  week = records_of(fleet, hours.map(row => row[..]), ["N1,2026-03-01,50,finding"] + results)
+  week = records_of(fleet, hours, ["N1,2026-03-01,50,finding"] + results)
   match Sampler.of(week).escalation() {
     :no_findings => "no findings"
     :open(finding, awaiting) => "{finding.date}: awaiting {awaiting.keys().join(" ")}"
@@ -94,19 +94,19 @@ test "a clean inspection before a finding, or on its day, doesn't count" {
 }
 
 test "a second finding starts the escalation over" {
-  results = ["N1,2026-03-02,60,clean", "N2,2026-03-03,60,finding", "N2,2026-03-04,60,clean"]
+  results: [Text] = ["N1,2026-03-02,60,clean", "N2,2026-03-03,60,finding", "N2,2026-03-04,60,clean"]
   expect escalation_after(results) == "2026-03-03: awaiting N1"
 }
 
 test "an aircraft that joins is waited for, but doesn't reopen an escalation" {
-  results = ["N1,2026-03-09,60,clean"]
+  results: [Text] = ["N1,2026-03-09,60,clean"]
   expect escalation_after(results, ["N2,2026-03-09,"]) == "2026-03-01: awaiting N2"
   expect escalation_after(results, ["N2,2026-03-10,"]) == "2026-03-01: cleared on 2026-03-09"
 }
 
 test "an aircraft that joins with an earlier finding is waited for until it's clean or has left" {
-  results = ["N2,2025-01-01,10,finding", "N2,2025-01-01,10,clean", "N1,2026-03-09,60,clean"]
-  joins = ["N2,2026-04-01,"]
+  results: [Text] = ["N2,2025-01-01,10,finding", "N2,2025-01-01,10,clean", "N1,2026-03-09,60,clean"]
+  joins: [Text] = ["N2,2026-04-01,"]
   expect escalation_after(results, joins) == "2026-03-01: awaiting N2"
   expect escalation_after(results + ["N2,2025-01-02,10,clean"], joins)
     == "2026-03-01: cleared on 2026-03-09"
@@ -128,22 +128,22 @@ test "a finding outlasts its aircraft, even if the fleet is empty for a while" {
 }
 
 // Whether N2 joined in an escalation, after a finding on N1 on 2026-03-01 and these results.
-fn joins_in_escalation(joined: Str, results: [Str], others: [Str] = []) -> Bool {
+fn joins_in_escalation(joined: Str, results: [Text], others: [Text] = []) -> Bool {
   fleet = ["N1,,", "N2,{joined},"] + others
   hours = fleet.map(row => "{row.cut(',').0},100")
-  week = records_of(fleet, hours.map(row => row[..]), ["N1,2026-03-01,50,finding"] + results)
+  week = records_of(fleet, hours, ["N1,2026-03-01,50,finding"] + results)
   Sampler.of(week).joined_in_escalation().has("N2")
 }
 
 test "an aircraft joins in an escalation if one is open at the end of that day" {
-  results = ["N1,2026-03-09,60,clean", "N1,2026-06-01,70,finding"]
+  results: [Text] = ["N1,2026-03-09,60,clean", "N1,2026-06-01,70,finding"]
   expect joins_in_escalation(each("2026-03-01", "2026-03-09", "2026-06-01", "2026-07-01"), results)
   expect not joins_in_escalation(each("", "2026-02-28", "2026-03-10", "2026-05-31"), results)
   expect not joins_in_escalation("2026-03-09", results + ["N2,2026-03-09,5,clean"])
 }
 
 test "the escalation that an aircraft joins in can be held open by one that has yet to join" {
-  results = ["N1,2026-03-09,60,clean", "N3,2026-02-01,5,finding"]
+  results: [Text] = ["N1,2026-03-09,60,clean", "N3,2026-02-01,5,finding"]
   expect joins_in_escalation("2026-04-01", results, ["N3,2026-05-01,"])
   expect not joins_in_escalation("2026-04-01", results + ["N3,2026-02-02,5,clean"], [
     "N3,2026-05-01,",
