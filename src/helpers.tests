@@ -5,12 +5,24 @@ pub fn day(text: Str) -> Date { Date.read(text) else panic("a test's dates are v
 
 pub fn tails_of(text: Str) -> Set<Tail> { Set.of(text.words().map(tail => Tail(tail))) }
 
-// Reads these rows, below each file's usual header, for a plan on 2027-01-07.
-pub fn records_of(fleet: [Text], hours: [Text], results: [Text]) -> Records {
-  Records.read(
-    day("2027-01-07"),
-    "tail,joined,left\n{fleet.join("\n")}",
-    "tail,hours\n{hours.join("\n")}",
-    "tail,date,hours,result\n{results.join("\n")}",
-  )
+// The text of the planner's three files.
+pub data Files { fleet: Text, hours: Text, results: Text }
+
+// Puts these rows below each file's usual header.
+pub fn files_of(fleet: [Text], hours: [Text], results: [Text]) -> Files {
+  Files {
+    fleet: "tail,joined,left\n{fleet.join("\n")}",
+    hours: "tail,hours\n{hours.join("\n")}",
+    results: "tail,date,hours,result\n{results.join("\n")}",
+  }
 }
+
+// Reads them for a plan on 2027-01-07.
+pub fn Files.read(self) -> Records { Records.read(day("2027-01-07"), @fleet, @hours, @results) }
+
+pub fn records_of(fleet: [Text], hours: [Text], results: [Text]) -> Records {
+  files_of(fleet, hours, results).read()
+}
+
+pub const runs_on = "a quoted cell runs on into what looks like another row"
+  + " (remove a stray quote, or put the cell on one line)"

@@ -1,18 +1,38 @@
 // These tests run the real main, with the real Rust, on a simulated machine.
 import server/scenarios { CommandResult, run_command, start_command, write_file }
+import ./helpers { Files, files_of, runs_on }
 import ./sampler { Sampling }
 
-const header = "tail,date,hours,result\n"
-const command = "fleet hours results --percent 50 --date 2027-01-07"
-
-fn with_results(rows: Str, scene: fn()) {
+// Runs `scene` on a machine that has these files, under the names fleet, hours and results.
+fn with_files(files: Files, scene: fn()) {
   scenarios.run(main, autostart: false, () => {
-    write_file("fleet", "tail\nN1\nN2\nN3\n")
-    write_file("hours", "tail,hours\nN1,9000\nN2,450.5\nN3,2000\n")
-    write_file("results", "{header}N1,2026-01-05,8900,clean\nN3,2026-02-01,1200,clean\n{rows}")
+    write_file("fleet", files.fleet)
+    write_file("hours", files.hours)
+    write_file("results", files.results)
     scene()
   })
 }
+
+const command = "fleet hours results --date 2027-01-07"
+
+// Plans from these files on 2027-01-07.
+fn run_planner(files: Files, options: Str) -> CommandResult {
+  var outcome: CommandResult? = none
+  with_files(files, () => { outcome = run_command("{command} {options}") })
+  outcome else panic("the scene has run")
+}
+
+// N3 has the most hours since inspection, and N2 has never been inspected, unless `later` says so.
+fn routine_files(later: [Text] = []) -> Files {
+  files_of(
+    ["N1,,", "N2,,", "N3,,"],
+    ["N1,9000", "N2,450.5", "N3,2000"],
+    ["N1,2026-01-05,8900,clean", "N3,2026-02-01,1200,clean"] + later,
+  )
+}
+
+const three_aircraft: [Text] = ["N1,,", "N2,,", "N3,,"]
+const three_hours: [Text] = ["N1,9000", "N2,8000", "N3,7000"]
 
 test "a routine week" with scenarios {
   stdout = """
@@ -29,10 +49,10 @@ test "a routine week" with scenarios {
 
     """
 
-  with_results("", () => { expect run_command(command) == CommandResult { stdout } })
+  expect run_planner(routine_files(), "--percent 50") == CommandResult { stdout }
 }
 
-const escalated = "N3,2026-12-20,1950,finding\nN2,2026-12-22,440,clean\n"
+const escalated: [Text] = ["N3,2026-12-20,1950,finding", "N2,2026-12-22,440,clean"]
 
 test "a week with an open escalation" with scenarios {
   stdout = """
@@ -50,27 +70,25 @@ test "a week with an open escalation" with scenarios {
 
     """
 
-  with_results(escalated, () => { expect run_command(command) == CommandResult { stdout } })
+  expect run_planner(routine_files(escalated), "--percent 50") == CommandResult { stdout }
 }
 
 test "a week after an escalation has closed" with scenarios {
-  with_results("{escalated}N1,2026-12-23,8990,clean\nN3,2026-12-28,1950,clean\n", () => {
-    lines = run_command(command).stdout.lines().map(line => "{line}")
-    expect lines[4]
-      == "Escalation: none open (latest finding on 2026-12-20, on N3; fleet cleared on 2026-12-28)"
-    expect lines[6] == "Inspect 2 aircraft:"
-  })
+  files = routine_files(escalated + ["N1,2026-12-23,8990,clean", "N3,2026-12-28,1950,clean"])
+  stdout = run_planner(files, "--percent 50").stdout
+  expect stdout.lines()[4]
+    == "Escalation: none open (latest finding on 2026-12-20, on N3; fleet cleared on 2026-12-28)"
+  expect stdout.lines()[6] == "Inspect 2 aircraft:"
 }
 
 test "bad records give an error and no plan" with scenarios {
   stderr = "fleetplan: inspection results: line 4: N4 isn't in the fleet list\n"
-  with_results("N4,2026-12-20,1950,finding\n", () => {
-    expect run_command(command) == CommandResult { exit_code: 1, stderr }
-  })
+  expect run_planner(routine_files(["N4,2026-12-20,1950,finding"]), "--percent 50")
+    == CommandResult { exit_code: 1, stderr }
 }
 
 test "a missing file or a bad option exits with 2" with scenarios {
-  with_results("", () => {
+  with_files(routine_files(), () => {
     expect run_command("fleet hours x --percent 50")
       == CommandResult { exit_code: 2, stderr: "fleetplan: \"x\": no such file or folder\n" }
 
@@ -85,31 +103,14 @@ test "a wrong sample from the Rust is never printed" with scenarios {
   Sampling.sample.answer_next(["N3"])
   stderr =
     "fleetplan: the sampling module is at fault: its sample is smaller than the required size\n"
-  with_results("", () => {
-    expect run_command(command) == CommandResult { exit_code: 4, stderr }
-  })
+  expect run_planner(routine_files(), "--percent 50") == CommandResult { exit_code: 4, stderr }
 }
 
 test "a plan that can't be written exits with 3" with scenarios {
-  with_results("", () => {
-    process = start_command(command)
+  with_files(routine_files(), () => {
+    process = start_command("{command} --percent 50")
     process.close_output()
     expect process.wait_for_exit(1m) == 3
-  })
-}
-
-// Runs the command on these rows, with N1, N2 and N3 now at 9000, 8000 and 7000 hours.
-fn expect_run(
-  results: [Str],
-  expected: CommandResult,
-  fleet: [Str] = ["N1,,", "N2,,", "N3,,"],
-  percent: Int = 25,
-) {
-  scenarios.run(main, autostart: false, () => {
-    write_file("fleet", "tail,joined,left\n{fleet.join("\n")}\n")
-    write_file("hours", "tail,hours\nN1,9000\nN2,8000\nN3,7000\n")
-    write_file("results", "{header}{results.join("\n")}\n")
-    expect run_command("fleet hours results --percent {percent} --date 2027-01-07") == expected
   })
 }
 
@@ -117,7 +118,7 @@ fn bad_results(message: Str) -> CommandResult {
   CommandResult { exit_code: 1, stderr: "fleetplan: inspection results: {message}\n" }
 }
 
-const awaiting_n3: [Str] = [
+const awaiting_n3: [Text] = [
   "N3,2026-01-10,6000,clean",
   "N1,2026-03-01,8000,finding",
   "N1,2026-03-05,8000,clean",
@@ -125,11 +126,9 @@ const awaiting_n3: [Str] = [
 ]
 
 test "a result with a mistyped year is refused, and doesn't close the escalation" with scenarios {
-  expect_run(
-    awaiting_n3 + ["N3,2026-06-01,4200,clean"],
-    bad_results(
-      "N3's hours go down from 6000.00 on 2026-01-10 (line 2) to 4200.00 on 2026-06-01 (line 6)"
-    ),
+  files = files_of(three_aircraft, three_hours, awaiting_n3 + ["N3,2026-06-01,4200,clean"])
+  expect run_planner(files, "--percent 25") == bad_results(
+    "N3's hours go down from 6000.00 on 2026-01-10 (line 2) to 4200.00 on 2026-06-01 (line 6)"
   )
 }
 
@@ -149,48 +148,50 @@ test "with the year put right, the escalation is still open" with scenarios {
 
     """
 
-  expect_run(awaiting_n3 + ["N3,2025-06-01,4200,clean"], CommandResult { stdout })
+  files = files_of(three_aircraft, three_hours, awaiting_n3 + ["N3,2025-06-01,4200,clean"])
+  expect run_planner(files, "--percent 25") == CommandResult { stdout }
 }
 
 test "hours that go down are refused, however old the rows and in any order" with scenarios {
-  expect_run(
-    [
-      "N2,2026-11-01,7900,clean",
-      "n2,2024-05-01,2999.99,finding",
-      "N1,2026-02-01,8000,clean",
-      "N2,2024-04-01,3000,clean",
-    ],
-    bad_results(
-      "N2's hours go down from 3000.00 on 2024-04-01 (line 5) to 2999.99 on 2024-05-01 (line 3)"
-    ),
+  files = files_of(three_aircraft, three_hours, [
+    "N2,2026-11-01,7900,clean",
+    "n2,2024-05-01,2999.99,finding",
+    "N1,2026-02-01,8000,clean",
+    "N2,2024-04-01,3000,clean",
+  ])
+
+  expect run_planner(files, "--percent 25") == bad_results(
+    "N2's hours go down from 3000.00 on 2024-04-01 (line 5) to 2999.99 on 2024-05-01 (line 3)"
   )
 }
 
 test "hours that go down are refused for an aircraft that has left" with scenarios {
-  expect_run(
-    ["N4,2026-02-01,30000,clean", "N4,2026-08-01,3100,clean"],
-    bad_results(
-      "N4's hours go down from 30000.00 on 2026-02-01 (line 2) to 3100.00 on 2026-08-01 (line 3)"
-    ),
-    fleet: ["N1,,", "N2,,", "N3,,", "N4,,2026-09-30"],
+  files = files_of(["N1,,", "N2,,", "N3,,", "N4,,2026-09-30"], three_hours, [
+    "N4,2026-02-01,30000,clean", "N4,2026-08-01,3100,clean",
+  ])
+
+  expect run_planner(files, "--percent 25") == bad_results(
+    "N4's hours go down from 30000.00 on 2026-02-01 (line 2) to 3100.00 on 2026-08-01 (line 3)"
   )
 }
 
 test "each result of one date is compared with a later date's" with scenarios {
-  expect_run(
-    ["N1,2026-02-01,8010,clean", "N1,2026-02-01,8000,clean", "N1,2026-02-02,8005,clean"],
-    bad_results(
-      "N1's hours go down from 8010.00 on 2026-02-01 (line 2) to 8005.00 on 2026-02-02 (line 4)"
-    ),
+  files = files_of(three_aircraft, three_hours, [
+    "N1,2026-02-01,8010,clean", "N1,2026-02-01,8000,clean", "N1,2026-02-02,8005,clean",
+  ])
+
+  expect run_planner(files, "--percent 25") == bad_results(
+    "N1's hours go down from 8010.00 on 2026-02-01 (line 2) to 8005.00 on 2026-02-02 (line 4)"
   )
 }
 
 test "each result of one date is compared with an earlier date's" with scenarios {
-  expect_run(
-    ["N1,2026-02-01,8000,clean", "N1,2026-02-02,8020,clean", "N1,2026-02-02,7990,clean"],
-    bad_results(
-      "N1's hours go down from 8000.00 on 2026-02-01 (line 2) to 7990.00 on 2026-02-02 (line 4)"
-    ),
+  files = files_of(three_aircraft, three_hours, [
+    "N1,2026-02-01,8000,clean", "N1,2026-02-02,8020,clean", "N1,2026-02-02,7990,clean",
+  ])
+
+  expect run_planner(files, "--percent 25") == bad_results(
+    "N1's hours go down from 8000.00 on 2026-02-01 (line 2) to 7990.00 on 2026-02-02 (line 4)"
   )
 }
 
@@ -211,19 +212,16 @@ test "records that are unusual, but whose hours never go down, get a plan" with 
     """
 
   // N1 has two results of one date, N3 was parked, N2 hadn't yet joined and N4 had left.
-  expect_run(
-    [
-      "N1,2026-02-01,8010,clean",
-      "N1,2026-02-01,8000,clean",
-      "N3,2026-08-01,6900,clean",
-      "N3,2026-04-01,6900,clean",
-      "N2,2026-05-01,7500,clean",
-      "N4,2026-10-05,30000,clean",
-    ],
-    CommandResult { stdout },
-    fleet: ["N1,,", "N2,2026-10-01,", "N3,,", "N4,,2026-09-30"],
-    percent: 100,
-  )
+  files = files_of(["N1,,", "N2,2026-10-01,", "N3,,", "N4,,2026-09-30"], three_hours, [
+    "N1,2026-02-01,8010,clean",
+    "N1,2026-02-01,8000,clean",
+    "N3,2026-08-01,6900,clean",
+    "N3,2026-04-01,6900,clean",
+    "N2,2026-05-01,7500,clean",
+    "N4,2026-10-05,30000,clean",
+  ])
+
+  expect run_planner(files, "--percent 100") == CommandResult { stdout }
 }
 
 test "an aircraft that joins with a finding outstanding keeps the escalation open" with scenarios {
@@ -242,21 +240,11 @@ test "an aircraft that joins with a finding outstanding keeps the escalation ope
 
     """
 
-  expect_run(
-    ["N3,2026-03-01,6900,finding", "N1,2026-03-05,8000,clean", "N2,2026-03-05,7500,clean"],
-    CommandResult { stdout },
-    fleet: ["N1,,", "N2,,", "N3,2026-04-01,"],
-  )
-}
+  files = files_of(["N1,,", "N2,,", "N3,2026-04-01,"], three_hours, [
+    "N3,2026-03-01,6900,finding", "N1,2026-03-05,8000,clean", "N2,2026-03-05,7500,clean",
+  ])
 
-fn expect_plan(options: Str, fleet: [Str], hours: [Str], results: [Str], stdout: Str) {
-  scenarios.run(main, autostart: false, () => {
-    write_file("fleet", "tail,joined,left\n{fleet.join("\n")}\n")
-    write_file("hours", "tail,hours\n{hours.join("\n")}\n")
-    write_file("results", "{header}{results.join("\n")}\n")
-    expect run_command("fleet hours results --date 2027-01-07 {options}")
-      == CommandResult { stdout }
-  })
+  expect run_planner(files, "--percent 25") == CommandResult { stdout }
 }
 
 test "inspections already done count toward the interval's sample" with scenarios {
@@ -279,17 +267,13 @@ test "inspections already done count toward the interval's sample" with scenario
 
     """
 
-  expect_plan(
-    "--percent 50 --start 2026-11-01 --days 91",
-    ["N1,,", "N2,,", "N3,,", "N4,,", "N5,,", "N6,,2026-12-01"],
-    ["N1,9000", "N2,8000", "N3,7000", "N4,6000", "N5,5000"],
-    [
-      "N1,2026-03-01,6000,clean", "N1,2026-11-01,8500,clean", "N1,2026-12-15,8900,clean",
-      "N2,2026-05-01,6500,clean", "N3,2026-10-31,6600,clean", "N4,2026-08-02,5000,clean",
-      "N5,2026-08-01,4100,clean", "N6,2026-11-20,30000,clean",
-    ],
-    stdout,
-  )
+  files = files_of(["N1,,", "N2,,", "N3,,", "N4,,", "N5,,", "N6,,2026-12-01"], five_hours, [
+    "N1,2026-03-01,6000,clean", "N1,2026-11-01,8500,clean", "N1,2026-12-15,8900,clean",
+    "N2,2026-05-01,6500,clean", "N3,2026-10-31,6600,clean", "N4,2026-08-02,5000,clean",
+    "N5,2026-08-01,4100,clean", "N6,2026-11-20,30000,clean",
+  ])
+
+  expect run_planner(files, "--percent 50 --start 2026-11-01 --days 91") == CommandResult { stdout }
 }
 
 test "highest-time aircraft are listed though the sample is large enough" with scenarios {
@@ -312,16 +296,16 @@ test "highest-time aircraft are listed though the sample is large enough" with s
 
     """
 
-  expect_plan(
-    "--percent 25 --start 2026-02-01 --days 91",
+  files = files_of(
     ["N1,,", "N2,,", "N3,,", "N4,,"],
     ["N1,9000", "N2,1200", "N3,7000", "N4,6000"],
     [
       "N1,2026-09-01,8200,clean", "N1,2026-12-01,8800,clean", "N3,2026-06-01,5800,clean",
       "N4,2026-07-01,5000,clean",
     ],
-    stdout,
   )
+
+  expect run_planner(files, "--percent 25 --start 2026-02-01 --days 91") == CommandResult { stdout }
 }
 
 test "an interval with nothing left to inspect says so" with scenarios {
@@ -343,16 +327,12 @@ test "an interval with nothing left to inspect says so" with scenarios {
 
     """
 
-  expect_plan(
-    "--percent 25 --start 2027-01-08 --days 30",
-    ["N1,,", "N2,,", "N3,,"],
-    ["N1,9000", "N2,8000", "N3,7000"],
-    [
-      "N2,2026-11-20,7600,clean", "N1,2026-12-10,8800,finding", "N3,2026-12-18,6900,clean",
-      "N2,2026-12-19,7900,clean", "N1,2026-12-20,8800,clean",
-    ],
-    stdout,
-  )
+  files = files_of(three_aircraft, three_hours, [
+    "N2,2026-11-20,7600,clean", "N1,2026-12-10,8800,finding", "N3,2026-12-18,6900,clean",
+    "N2,2026-12-19,7900,clean", "N1,2026-12-20,8800,clean",
+  ])
+
+  expect run_planner(files, "--percent 25 --start 2027-01-08 --days 30") == CommandResult { stdout }
 }
 
 test "in an escalation, only a clean result after the finding's day is done" with scenarios {
@@ -377,17 +357,13 @@ test "in an escalation, only a clean result after the finding's day is done" wit
 
     """
 
-  expect_plan(
-    "--percent 25 --start 2026-11-01 --days 91",
-    ["N1,,", "N2,,", "N3,,", "N4,,", "N5,,"],
-    ["N1,9000", "N2,8000", "N3,7000", "N4,6000", "N5,5000"],
-    [
-      "N1,2026-03-01,6000,clean", "N2,2026-09-01,7000,clean", "N3,2026-09-01,6000,clean",
-      "N4,2026-06-01,4500,clean", "N5,2026-06-01,3500,clean", "N2,2026-11-15,7600,clean",
-      "N1,2026-12-01,8900,finding", "N3,2026-12-01,6700,clean", "N4,2026-12-02,5700,clean",
-    ],
-    stdout,
-  )
+  files = files_of(five_aircraft, five_hours, [
+    "N1,2026-03-01,6000,clean", "N2,2026-09-01,7000,clean", "N3,2026-09-01,6000,clean",
+    "N4,2026-06-01,4500,clean", "N5,2026-06-01,3500,clean", "N2,2026-11-15,7600,clean",
+    "N1,2026-12-01,8900,finding", "N3,2026-12-01,6700,clean", "N4,2026-12-02,5700,clean",
+  ])
+
+  expect run_planner(files, "--percent 25 --start 2026-11-01 --days 91") == CommandResult { stdout }
 }
 
 test "aircraft that never answered an earlier interval's finding are overdue" with scenarios {
@@ -412,16 +388,16 @@ test "aircraft that never answered an earlier interval's finding are overdue" wi
 
     """
 
-  expect_plan(
-    "--percent 25 --start 2026-11-01 --days 91",
+  files = files_of(
     ["N1,,", "N2,,", "N3,,", "N4,2026-10-28,", "N5,2026-11-10,"],
     ["N1,9000", "N2,8000", "N3,7000", "N4,400", "N5,2000"],
     [
       "N3,2026-07-01,5800,clean", "N1,2026-10-20,8400,finding", "N1,2026-10-25,8400,clean",
       "N2,2026-10-25,7400,clean", "N2,2026-12-01,7700,finding", "N1,2026-12-05,8800,clean",
     ],
-    stdout,
   )
+
+  expect run_planner(files, "--percent 25 --start 2026-11-01 --days 91") == CommandResult { stdout }
 }
 
 test "an escalation that overruns its interval lists the whole fleet again" with scenarios {
@@ -443,16 +419,12 @@ test "an escalation that overruns its interval lists the whole fleet again" with
 
     """
 
-  expect_plan(
-    "--percent 25 --start 2027-01-07 --days 91",
-    ["N1,,", "N2,,", "N3,,"],
-    ["N1,9000", "N2,8000", "N3,7000"],
-    [
-      "N3,2026-09-01,6000,clean", "N1,2026-12-20,8900,finding", "N1,2026-12-28,8900,clean",
-      "N2,2026-12-28,7850,clean",
-    ],
-    stdout,
-  )
+  files = files_of(three_aircraft, three_hours, [
+    "N3,2026-09-01,6000,clean", "N1,2026-12-20,8900,finding", "N1,2026-12-28,8900,clean",
+    "N2,2026-12-28,7850,clean",
+  ])
+
+  expect run_planner(files, "--percent 25 --start 2027-01-07 --days 91") == CommandResult { stdout }
 }
 
 test "a finding that was cleared before an aircraft joined doesn't make it overdue" with scenarios {
@@ -474,16 +446,16 @@ test "a finding that was cleared before an aircraft joined doesn't make it overd
 
     """
 
-  expect_plan(
-    "--percent 25 --start 2026-11-01 --days 91",
+  files = files_of(
     ["N1,,", "N2,,", "N3,2026-06-01,"],
     ["N1,9000", "N2,8000", "N3,1500"],
     [
       "N1,2025-03-01,4000,finding", "N1,2025-03-10,4000,clean", "N2,2025-03-10,3000,clean",
       "N1,2026-09-01,8000,clean", "N2,2027-01-04,7990,finding",
     ],
-    stdout,
   )
+
+  expect run_planner(files, "--percent 25 --start 2026-11-01 --days 91") == CommandResult { stdout }
 }
 
 test "--start and --days are refused alone, or with a bad value" with scenarios {
@@ -498,16 +470,16 @@ test "--start and --days are refused alone, or with a bad value" with scenarios 
     ("--start 9999-12-31 --days 2 --date 9999-12-31", "outside the years 0 to 9999"),
   )
 
-  with_results("", () => {
+  with_files(routine_files(), () => {
     refused = run_command("fleet hours results --percent 50 {options}")
     expect refused.exit_code == 2 and refused.stdout == "" and refused.stderr.contains(complaint)
   })
 }
 
-const five_aircraft: [Str] = ["N1,,", "N2,,", "N3,,", "N4,,", "N5,,"]
-const five_hours: [Str] = ["N1,9000", "N2,8000", "N3,7000", "N4,6000", "N5,5000"]
+const five_aircraft: [Text] = ["N1,,", "N2,,", "N3,,", "N4,,", "N5,,"]
+const five_hours: [Text] = ["N1,9000", "N2,8000", "N3,7000", "N4,6000", "N5,5000"]
 
-const five_results: [Str] = [
+const five_results: [Text] = [
   "N1,2026-03-01,6000,clean", "N2,2026-05-01,6500,clean", "N3,2026-06-01,5800,clean",
   "N4,2026-08-02,5000,clean", "N5,2026-08-01,4100,clean",
 ]
@@ -529,7 +501,8 @@ test "the next by hours takes the place of an aircraft that's away" with scenari
 
     """
 
-  expect_plan("--percent 50 --away N2", five_aircraft, five_hours, five_results, stdout)
+  files = files_of(five_aircraft, five_hours, five_results)
+  expect run_planner(files, "--percent 50 --away N2") == CommandResult { stdout }
 }
 
 test "aircraft that are away are named once each, in capitals and in order" with scenarios {
@@ -549,13 +522,14 @@ test "aircraft that are away are named once each, in capitals and in order" with
 
     """
 
-  expect_plan(
-    "--percent 30 --away n2 --away N10 --away N2",
+  files = files_of(
     ["N1,,", "N2,,", "N3,,", "N4,,", "N5,,", "N6,,", "N10,,"],
     ["N1,900", "N2,800", "N3,500", "N4,500", "N5,500", "N6,100", "N10,700"],
     [],
-    stdout,
   )
+
+  expect run_planner(files, "--percent 30 --away n2 --away N10 --away N2")
+    == CommandResult { stdout }
 }
 
 test "an aircraft that's away is named even if it wouldn't have been listed" with scenarios {
@@ -574,16 +548,12 @@ test "an aircraft that's away is named even if it wouldn't have been listed" wit
 
     """
 
-  expect_plan(
-    "--percent 50 --away N3",
-    ["N1,,", "N2,,", "N3,,"],
-    ["N1,9000", "N2,8000", "N3,7000"],
-    [
-      "N2,2026-06-01,7000,finding", "N1,2026-06-03,7500,clean", "N2,2026-06-04,7000,clean",
-      "N3,2026-06-05,6400,clean",
-    ],
-    stdout,
-  )
+  files = files_of(three_aircraft, three_hours, [
+    "N2,2026-06-01,7000,finding", "N1,2026-06-03,7500,clean", "N2,2026-06-04,7000,clean",
+    "N3,2026-06-05,6400,clean",
+  ])
+
+  expect run_planner(files, "--percent 50 --away N3") == CommandResult { stdout }
 }
 
 test "an aircraft that's away still counts if it's done in this interval" with scenarios {
@@ -607,35 +577,26 @@ test "an aircraft that's away still counts if it's done in this interval" with s
 
     """
 
-  expect_plan(
-    "--percent 50 --start 2026-11-01 --days 91 --away N5 --away N2",
-    five_aircraft,
-    five_hours,
-    five_results + ["N5,2026-12-15,4900,clean"],
-    stdout,
-  )
+  files = files_of(five_aircraft, five_hours, five_results + ["N5,2026-12-15,4900,clean"])
+  expect run_planner(files, "--percent 50 --start 2026-11-01 --days 91 --away N5 --away N2")
+    == CommandResult { stdout }
 }
 
 test "an escalation lists the aircraft that are away, as it does the others" with scenarios {
-  with_results(escalated, () => {
+  with_files(routine_files(escalated), () => {
     for options in ["", " --start 2027-01-01 --days 30"] {
-      usual = run_command("{command}{options}").stdout
+      usual = run_command("{command} --percent 50{options}").stdout
       (title, some(rest)) = usual.cut_text("\n\n") else panic("a plan has a title")
       (summary, some(tables)) = rest.cut_text("\n\n") else panic("a plan has tables")
-      expect run_command("{command}{options} --away N3 --away N2")
+      expect run_command("{command} --percent 50{options} --away N3 --away N2")
         == CommandResult { stdout: "{title}\n\n{summary}\nAway: N2, N3\n\n{tables}" }
     }
   })
 }
 
-// Runs the command on the five aircraft, and a sixth that has left.
-fn expect_refusal(options: Str, results: [Str], expected: CommandResult) {
-  scenarios.run(main, autostart: false, () => {
-    write_file("fleet", "tail,joined,left\n{five_aircraft.join("\n")}\nN6,,2026-12-01\n")
-    write_file("hours", "tail,hours\n{five_hours.join("\n")}\n")
-    write_file("results", "{header}{results.join("\n")}\n")
-    expect run_command("{command} {options}") == expected
-  })
+// The five aircraft, and a sixth that has left.
+fn files_with_n6_gone(results: [Text]) -> Files {
+  files_of(five_aircraft + ["N6,,2026-12-01"], five_hours, results)
 }
 
 test "--away is refused for anything but an aircraft in the fleet now" with scenarios {
@@ -649,42 +610,30 @@ test "--away is refused for anything but an aircraft in the fleet now" with scen
   )
 
   stderr = "fleetplan: --away: \"{named}\" isn't in the fleet now\n"
-  expect_refusal(options, five_results, CommandResult { exit_code: 2, stderr })
+  files = files_with_n6_gone(five_results)
+  expect run_planner(files, "--percent 50 {options}") == CommandResult { exit_code: 2, stderr }
 }
 
 test "bad records come before a bad --away" with scenarios {
-  expect_refusal(
-    each("--away N77", "--away Ñ1", "--away="),
-    five_results + ["N3,2026-09-01,580,clean"],
-    bad_results(
-      "N3's hours go down from 5800.00 on 2026-06-01 (line 4) to 580.00 on 2026-09-01 (line 7)"
-    ),
+  options = each("--away N77", "--away Ñ1", "--away=")
+  files = files_with_n6_gone(five_results + ["N3,2026-09-01,580,clean"])
+  expect run_planner(files, "--percent 50 {options}") == bad_results(
+    "N3's hours go down from 5800.00 on 2026-06-01 (line 4) to 580.00 on 2026-09-01 (line 7)"
   )
 }
 
 test "the help describes --away" with scenarios {
-  with_results("", () => {
+  with_files(routine_files(), () => {
     expect run_command("--help").stdout.contains("--away TAIL   pass over this aircraft")
   })
 }
 
-// Runs the command on whole files. By default, N1, N2 and N3 are now at 900, 800 and 700 hours.
-fn expect_files(
-  expected: CommandResult,
-  fleet: Str = "tail\nN1\nN2\nN3\n",
-  hours: Str = "tail,hours\nN1,900\nN2,800\nN3,700\n",
-  results: Str = header,
-) {
-  scenarios.run(main, autostart: false, () => {
-    write_file("fleet", fleet)
-    write_file("hours", hours)
-    write_file("results", results)
-    expect run_command("fleet hours results --percent 30 --date 2027-01-07") == expected
-  })
+// There are no results, and the fleet list has no optional column.
+const bare_files = Files {
+  fleet: "tail\nN1\nN2\nN3\n",
+  hours: "tail,hours\nN1,900\nN2,800\nN3,700\n",
+  results: "tail,date,hours,result\n",
 }
-
-const runs_on = "a quoted cell runs on into what looks like another row"
-  + " (remove a stray quote, or put the cell on one line)"
 
 test "ditto marks don't hide a finding whose date has a time" with scenarios {
   results = """
@@ -695,7 +644,8 @@ test "ditto marks don't hide a finding whose date has a time" with scenarios {
 
     """
 
-  expect_files(bad_results("line 3: {runs_on}"), results: results)
+  files = Files { ..bare_files, results }
+  expect run_planner(files, "--percent 30") == bad_results("line 3: {runs_on}")
 }
 
 test "ditto marks don't hide a finding whose date is miswritten" with scenarios {
@@ -706,34 +656,38 @@ test "ditto marks don't hide a finding whose date is miswritten" with scenarios 
 
     """
 
-  expect_files(bad_results("line 2: {runs_on}"), results: results)
+  files = Files { ..bare_files, results }
+  expect run_planner(files, "--percent 30") == bad_results("line 2: {runs_on}")
 }
 
 test "results whose line breaks were lost aren't taken for a clean history" with scenarios {
-  expect_files(
-    bad_results("line 1: the header seems to hold a row, since 2026-01-01 is a date"),
+  files = Files {
+    ..bare_files,
     results: "tail,date,hours,result,inspector"
       + " N1,2026-01-01,100,clean,Smith N2,2026-02-01,100,finding,Smith\n",
-  )
+  }
+
+  expect run_planner(files, "--percent 30")
+    == bad_results("line 1: the header seems to hold a row, since 2026-01-01 is a date")
 }
 
 test "a heading that only looks like left isn't ignored" with scenarios {
   stderr = "fleetplan: fleet list: line 1: the heading of the column left has a character outside"
     + " printable ASCII, such as a no-break space\n"
-  expect_files(
-    CommandResult { exit_code: 1, stderr },
-    fleet: "tail,left\u{a0}\nN1,2026-01-01\nN2,\nN3,\n",
-  )
+  files = Files { ..bare_files, fleet: "tail,left\u{a0}\nN1,2026-01-01\nN2,\nN3,\n" }
+  expect run_planner(files, "--percent 30") == CommandResult { exit_code: 1, stderr }
 }
 
 test "hours that no aircraft could have flown are refused" with scenarios {
   now = each("7000.00", "748.01")
-  expect_files(
-    bad_results(
-      "N3's hours go up by more than 24 a day, from 700.00 on 2027-01-06 (line 2) to {now} now"
-    ),
+  files = Files {
+    ..bare_files,
     hours: "tail,hours\nN1,900\nN2,800\nN3,{now}\n",
-    results: "{header}N3,2027-01-06,700,clean\nN3,2027-01-07,740,clean\n",
+    results: "tail,date,hours,result\nN3,2027-01-06,700,clean\nN3,2027-01-07,740,clean\n",
+  }
+
+  expect run_planner(files, "--percent 30") == bad_results(
+    "N3's hours go up by more than 24 a day, from 700.00 on 2027-01-06 (line 2) to {now} now"
   )
 }
 
@@ -761,12 +715,13 @@ test "files that come close to each refusal get a plan" with scenarios {
 
     """
 
-  expect_files(
-    CommandResult { stdout },
+  files = Files {
     fleet: "tail,left,propriétaire\nN1,,\nN2,,\nN3,,\nN4,2027-01-06,\n",
     hours: "tail,hours\nN1,900\nN2,800\nN3,748\nN4,5000\n",
-    results: results,
-  )
+    results,
+  }
+
+  expect run_planner(files, "--percent 30") == CommandResult { stdout }
 }
 
 test "buying an aircraft with an old finding doesn't make the fleet overdue" with scenarios {
@@ -788,13 +743,13 @@ test "buying an aircraft with an old finding doesn't make the fleet overdue" wit
 
     """
 
-  expect_plan(
-    "--percent 30 --start 2026-11-01 --days 91",
+  files = files_of(
     ["N1,,", "N2,,", "N3,2027-01-06,"],
     ["N1,900", "N2,800", "N3,700"],
     ["N3,2025-03-01,100,finding", "N3,2025-03-05,100,clean"],
-    stdout,
   )
+
+  expect run_planner(files, "--percent 30 --start 2026-11-01 --days 91") == CommandResult { stdout }
 }
 
 test "an awaited aircraft goes by the finding that counts earliest, not the oldest" with scenarios {
@@ -817,14 +772,14 @@ test "an awaited aircraft goes by the finding that counts earliest, not the olde
 
     """
 
-  expect_plan(
-    "--percent 30 --start 2026-11-01 --days 91",
+  files = files_of(
     ["N1,,", "N2,,", "N3,2027-01-06,", "N4,2026-10-31,"],
     ["N1,900", "N2,800", "N3,700", "N4,600"],
     [
       "N3,2025-03-01,100,finding", "N3,2025-03-05,100,clean", "N4,2025-06-01,100,finding",
       "N4,2025-06-05,100,clean", "N2,2025-07-01,100,clean",
     ],
-    stdout,
   )
+
+  expect run_planner(files, "--percent 30 --start 2026-11-01 --days 91") == CommandResult { stdout }
 }
