@@ -113,7 +113,7 @@ fn run(options: Options) {
   }
 }
 
-fn main() -> u8 {
+pub fn main() -> u8 {
   // Apart from the help, only `run` prints, and exit code 0 means that it printed a whole plan.
   claim never uses Stdout except [run, cli.read, cli.report]
   claim run.calls.size <= 1
