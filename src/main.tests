@@ -48,6 +48,33 @@ test "a week after an escalation has closed" with scenarios {
   expect stdout.lines()[6] == "Inspect 2 aircraft:"
 }
 
+test "an escalation closes on the day that the last aircraft it awaits leaves" with scenarios {
+  stdout = """
+    Inspection plan for the interval starting 2027-01-07
+
+    Fleet: 3 aircraft
+    Required sample: 2 (33.34% of the fleet, rounded up)
+    Escalation: none open (latest finding on 2026-03-01, on N1, N2; fleet cleared on 2026-05-01)
+
+    Inspect 2 aircraft:
+    Tail  Hours since  Last inspected  Why
+    N2         690.00  2026-03-09      most hours since inspection
+    N1         600.00  2026-03-02      next by hours, to fill the sample
+
+    """
+
+  files = files_of(
+    ["N1,,", "N2,,", "N3,,2026-05-01", "N4,2026-05-02,"],
+    ["N1,900", "N2,800", "N4,250.5"],
+    [
+      "N2,2026-03-01,100,finding", "N1,2026-03-01,300,finding", "N1,2026-03-02,300,clean",
+      "N2,2026-03-09,110,clean",
+    ],
+  )
+
+  expect run_planner(files, "--percent 33.34") == CommandResult { stdout }
+}
+
 test "an aircraft that joins with a finding outstanding keeps the escalation open" with scenarios {
   stdout = """
     Inspection plan for the interval starting 2027-01-07
@@ -96,6 +123,32 @@ test "records that are unusual, but whose hours never go down, get a plan" with 
     "N2,2026-05-01,7500,clean",
     "N4,2026-10-05,30000,clean",
   ])
+
+  expect run_planner(files, "--percent 100") == CommandResult { stdout }
+}
+
+test "a spreadsheet's export gets a plan, though a heading ends with a date" with scenarios {
+  stdout = """
+    Inspection plan for the interval starting 2027-01-07
+
+    Fleet: 3 aircraft
+    Required sample: 3 (100% of the fleet, rounded up)
+    Escalation: none open (no findings on record)
+
+    Inspect 3 aircraft:
+    Tail    Hours since  Last inspected  Why
+    G-ABCD       800.25  never           most hours since inspection
+    N1           500.00  2026-02-01      next by hours, to fill the sample
+    N3            12.50  never           next by hours, to fill the sample
+
+    """
+
+  files = Files {
+    fleet: "\u{feff}Type, Tail\r\nA320, n1 \r\nA321,G-ABCD\r\nA321,\"N3\"\r\n",
+    hours: "Hours,Tail\r\n900,N1\r\n\r\n800.25,g-abcd\r\n12.500,N3\r\n",
+    results: "date,tail,hours,result,status on 2026-02-01,notes,notes\r\n"
+      + "2026-02-01T00:00:00,n1,400,clean,closed, \"frames 40, 41\",\r\n",
+  }
 
   expect run_planner(files, "--percent 100") == CommandResult { stdout }
 }

@@ -27,6 +27,31 @@ test "the next by hours takes the place of an aircraft that's away" with scenari
   expect run_planner(files, "--percent 50 --away N2") == CommandResult { stdout }
 }
 
+test "an aircraft that's away is listed if it ties for the most hours" with scenarios {
+  stdout = """
+    Inspection plan for the interval starting 2027-01-07
+
+    Fleet: 4 aircraft
+    Required sample: 1 (25% of the fleet, rounded up)
+    Escalation: none open (no findings on record)
+    Away: N2
+
+    Inspect 2 aircraft:
+    Tail  Hours since  Last inspected  Why
+    N1         800.00  2026-06-01      most hours since inspection
+    N2         800.00  never           most hours since inspection
+
+    """
+
+  files = files_of(
+    ["N1,,", "N2,,", "N3,,", "N4,,"],
+    ["N1,900", "N2,800", "N3,700", "N4,600"],
+    ["N1,2026-06-01,100,clean"],
+  )
+
+  expect run_planner(files, "--percent 25 --away N2") == CommandResult { stdout }
+}
+
 test "aircraft that are away are named once each, in capitals and in order" with scenarios {
   stdout = """
     Inspection plan for the interval starting 2027-01-07
@@ -104,6 +129,38 @@ test "an aircraft that's away still counts if it's done in this interval" with s
     == CommandResult { stdout }
 }
 
+test "by intervals, aircraft that are away make up just the shortfall" with scenarios {
+  stdout = """
+    Inspection plan on 2027-01-07 for the interval 2026-11-01 to 2027-01-30
+
+    Fleet: 5 aircraft
+    Required sample: 4 (80% of the fleet, rounded up)
+    Escalation: none open (no findings on record)
+    Previous interval: 0 inspected (normal sample 4), SHORT
+    Away: N2, N3, N4
+
+    Done in this interval: 1 aircraft
+    Tail  Last inspected
+    N5    2026-12-01
+
+    Inspect 3 aircraft:
+    Tail  Hours since  Last inspected  Due         Why
+    N1         900.00  never           2027-01-30  most hours since inspection
+    N2         800.00  never           2027-01-30  next by hours, to fill the sample
+    N3         700.00  never           2027-01-30  next by hours, to fill the sample
+
+    """
+
+  files = files_of(
+    five_aircraft,
+    ["N1,900", "N2,800", "N3,700", "N4,600", "N5,500"],
+    ["N5,2026-12-01,450,clean"],
+  )
+
+  options = "--percent 80 --start 2026-11-01 --days 91 --away N2 --away N3 --away N4"
+  expect run_planner(files, options) == CommandResult { stdout }
+}
+
 test "an escalation lists the aircraft that are away, as it does the others" with scenarios {
   with_files(routine_files(escalated), () => {
     for options in ["", " --start 2027-01-01 --days 30"] {
@@ -114,6 +171,37 @@ test "an escalation lists the aircraft that are away, as it does the others" wit
         == CommandResult { stdout: "{title}\n\n{summary}\nAway: N2, N3\n\n{tables}" }
     }
   })
+}
+
+test "an aircraft that's away is due, and overdue, like any other" with scenarios {
+  stdout = """
+    Inspection plan on 2027-01-07 for the interval 2026-11-01 to 2027-01-30
+
+    Fleet: 3 aircraft
+    Required sample: 3 (the whole fleet; normally 1, which is 30% of the fleet, rounded up)
+    Escalation: OPEN (latest finding on 2026-10-01, on N1; 1 aircraft not yet inspected clean)
+    Previous interval: 2 inspected (normal sample 1)
+    Away: N2, N3
+
+    Done in this interval: 1 aircraft
+    Tail  Last inspected
+    N1    2026-11-02
+
+    Inspect 2 aircraft:
+    Tail  Hours since  Last inspected  Due                 Why
+    N3         700.00  never           2026-10-31 OVERDUE  escalation: not yet inspected clean; most hours
+    N2         350.00  2026-10-05      2027-01-30          escalation: clean, but others aren't
+
+    """
+
+  files = files_of(
+    three_aircraft,
+    ["N1,900", "N2,800", "N3,700"],
+    ["N1,2026-10-01,500,finding", "N1,2026-11-02,600,clean", "N2,2026-10-05,450,clean"],
+  )
+
+  options = "--percent 30 --start 2026-11-01 --days 91 --away N2 --away N3"
+  expect run_planner(files, options) == CommandResult { stdout }
 }
 
 test "the help describes --away" with scenarios {

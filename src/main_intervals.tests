@@ -277,3 +277,35 @@ test "an awaited aircraft goes by the finding that counts earliest, not the olde
 
   expect run_planner(files, "--percent 30 --start 2026-11-01 --days 91") == CommandResult { stdout }
 }
+
+// README.md gives this as a limit.
+test "buying an aircraft can bring back an old, cleared finding on another" with scenarios {
+  stdout = """
+    Inspection plan on 2027-01-07 for the interval 2026-11-01 to 2027-01-30
+
+    Fleet: 3 aircraft
+    Required sample: 3 (the whole fleet; normally 1, which is 30% of the fleet, rounded up)
+    Escalation: OPEN (latest finding on 2026-03-01, on N3; 2 aircraft not yet inspected clean)
+    Previous interval: 0 inspected (normal sample 1), SHORT
+
+    Done in this interval: 0 aircraft
+
+    Inspect 3 aircraft:
+    Tail  Hours since  Last inspected  Due                 Why
+    N2         800.00  never           2026-08-01 OVERDUE  escalation: not yet inspected clean
+    N1         850.00  2025-01-02      2027-01-30          escalation: not yet inspected clean; most hours
+    N3         600.00  2026-03-05      2027-01-30          escalation: clean, but others aren't
+
+    """
+
+  files = files_of(
+    ["N1,,", "N2,2026-06-01,", "N3,2027-01-06,"],
+    ["N1,950", "N2,800", "N3,700"],
+    [
+      "N1,2025-01-01,100,finding", "N1,2025-01-02,100,clean", "N3,2026-03-01,100,finding",
+      "N3,2026-03-05,100,clean",
+    ],
+  )
+
+  expect run_planner(files, "--percent 30 --start 2026-11-01 --days 91") == CommandResult { stdout }
+}

@@ -45,6 +45,17 @@ test "ditto marks don't hide a finding whose date is miswritten" with scenarios 
   expect run_planner(files, "--percent 30") == bad_results("line 2: {runs_on}")
 }
 
+test "ditto marks don't hide an aircraft in the fleet list" with scenarios {
+  files = Files {
+    ..bare_files,
+    fleet: "tail,type\nN1,A320\nN2,\"\nN3,\"\n",
+    hours: "tail,hours\nN1,900\nN2,800\n",
+  }
+
+  expect run_planner(files, "--percent 30")
+    == CommandResult { exit_code: 1, stderr: "fleetplan: fleet list: line 3: {runs_on}\n" }
+}
+
 test "results whose line breaks were lost aren't taken for a clean history" with scenarios {
   files = Files {
     ..bare_files,
@@ -54,6 +65,11 @@ test "results whose line breaks were lost aren't taken for a clean history" with
 
   expect run_planner(files, "--percent 30")
     == bad_results("line 1: the header seems to hold a row, since 2026-01-01 is a date")
+}
+
+test "a missing column is named first, even if a heading is a date" with scenarios {
+  files = Files { ..bare_files, results: "tail,date,hours,result N2,2026-02-01,100,finding\n" }
+  expect run_planner(files, "--percent 30") == bad_results("there's no column named result")
 }
 
 test "a heading that only looks like left isn't ignored" with scenarios {
