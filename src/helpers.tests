@@ -20,6 +20,12 @@ pub fn files_of(fleet: [Text], hours: [Text], results: [Text]) -> Files {
 // Reads them for a plan on 2027-01-07.
 pub fn Files.read(self) -> Records { Records.read(day("2027-01-07"), @fleet, @hours, @results) }
 
+// Gives "accepted", or the file at fault and why it's refused.
+pub fn Files.verdict(self) -> Text {
+  _ = @read() catch e { return "{e.source.name}: {e.message}" }
+  "accepted"
+}
+
 pub fn records_of(fleet: [Text], hours: [Text], results: [Text]) -> Records {
   files_of(fleet, hours, results).read()
 }

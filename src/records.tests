@@ -1,17 +1,21 @@
-import ./helpers { day, records_of }
+import ./helpers { Files, day, files_of, records_of, runs_on }
 
-fn refusal(fleet: [Text] = ["N1,,"], hours: [Text] = ["N1,100"], results: [Text] = []) -> Text {
-  _ = records_of(fleet, hours, results) catch e { return "{e.source.name}: {e.message}" }
-  "accepted"
+// N1 alone, at 100 hours and with no results, but for the rows that are given.
+fn n1_files(fleet: [Text] = ["N1,,"], hours: [Text] = ["N1,100"], results: [Text] = []) -> Files {
+  files_of(fleet, hours, results)
+}
+
+// N1 alone, with this as the whole text of the results.
+fn n1_with_results(results: Str) -> Files {
+  Files { fleet: "tail\nN1", hours: "tail,hours\nN1,9", results }
 }
 
 test "a spreadsheet's export is read, whatever its case, spaces and extra columns" {
-  week = Records.read(
-    day("2027-01-07"),
-    "\u{feff}Type, Tail\r\nA320, n1 \r\nA321,G-ABCD\r\n",
-    "hours,tail\n100.25,N1\n\n0,g-abcd\n",
-    "tail,date,hours,result,remarks\nn1,2027-01-07,100.25,finding,\"crack, frame 40\"\n",
-  )
+  week = Files {
+    fleet: "\u{feff}Type, Tail\r\nA320, n1 \r\nA321,G-ABCD\r\n",
+    hours: "hours,tail\n100.25,N1\n\n0,g-abcd\n",
+    results: "tail,date,hours,result,remarks\nn1,2027-01-07,100.25,finding,\"crack, frame 40\"\n",
+  }.read()
 
   expect week.fleet().keys() == ["N1", "G-ABCD"]
   expect week.hours == Map.of_pairs([("N1", 100.25), ("G-ABCD", 0)])
@@ -25,26 +29,28 @@ test "an aircraft that has left keeps its results, and needs no hours" {
 }
 
 test "a fleet list that can't be right is refused" {
-  expect refusal(fleet: []) == "fleet: there are no aircraft in the fleet"
-  expect refusal(fleet: ["N1,,2026-01-01"]) == "fleet: there are no aircraft in the fleet"
-  expect refusal(fleet: ["N1,,", "n1,,"]) == "fleet: line 3: N1 is listed twice"
-  expect refusal(fleet: ["N1,2026-01-02,2026-01-01"]) == "fleet: line 2: N1 left before it joined"
-  expect refusal(fleet: [each("N1,2027-01-08,", "N1,,2027-01-08")])
+  expect n1_files(fleet: []).verdict() == "fleet: there are no aircraft in the fleet"
+  expect n1_files(fleet: ["N1,,2026-01-01"]).verdict()
+    == "fleet: there are no aircraft in the fleet"
+  expect n1_files(fleet: ["N1,,", "n1,,"]).verdict() == "fleet: line 3: N1 is listed twice"
+  expect n1_files(fleet: ["N1,2026-01-02,2026-01-01"]).verdict()
+    == "fleet: line 2: N1 left before it joined"
+  expect n1_files(fleet: [each("N1,2027-01-08,", "N1,,2027-01-08")]).verdict()
     == "fleet: line 2: 2027-01-08 is after the planning date, 2027-01-07"
 }
 
 test "each aircraft in the fleet needs its hours, once" {
-  expect refusal(hours: []) == "hours: N1 is in the fleet, but has no hours"
-  expect refusal(hours: ["N1,1", "N1,2"]) == "hours: line 3: N1 is listed twice"
-  expect refusal(hours: ["N1,1", "N2,2"]) == "hours: line 3: N2 isn't in the fleet list"
+  expect n1_files(hours: []).verdict() == "hours: N1 is in the fleet, but has no hours"
+  expect n1_files(hours: ["N1,1", "N1,2"]).verdict() == "hours: line 3: N1 is listed twice"
+  expect n1_files(hours: ["N1,1", "N2,2"]).verdict() == "hours: line 3: N2 isn't in the fleet list"
 }
 
 test "a result that contradicts the other files or the date is refused" {
-  expect refusal(results: ["N2,2026-01-01,5,finding"])
+  expect n1_files(results: ["N2,2026-01-01,5,finding"]).verdict()
     == "results: line 2: N2 isn't in the fleet list"
-  expect refusal(results: ["N1,2072-01-01,5,clean"])
+  expect n1_files(results: ["N1,2072-01-01,5,clean"]).verdict()
     == "results: line 2: 2072-01-01 is after the planning date, 2027-01-07"
-  expect refusal(results: ["N1,2026-01-01,100.01,clean"])
+  expect n1_files(results: ["N1,2026-01-01,100.01,clean"]).verdict()
     == "results: line 2: N1 was inspected at 100.01 hours, but has flown only 100.00"
 }
 
@@ -63,18 +69,13 @@ test "a damaged result is refused, with its line" {
     "\"N1,2026-01-01,5,clean",
   )
 
-  message = refusal(results: [row])
+  message = n1_files(results: [row]).verdict()
   expect message.starts_with("results: ") and message.contains("line 2")
 }
 
 test "results with no header aren't taken for a clean history" {
   results = each("", "export failed\n", "N1,2026-01-01,5,finding\n")
-  expect Records.read(
-    day("2027-01-07"),
-    "tail\nN1",
-    "tail,hours\nN1,100",
-    results,
-  ) fails BadRecords { source: :results, message: "there's no column named tail" }
+  expect n1_with_results(results).verdict() == "results: there's no column named tail"
 }
 
 test "a header that lacks a column, or has one twice, is refused" {
@@ -86,22 +87,18 @@ test "a header that lacks a column, or has one twice, is refused" {
     "tail,date,hours,result, RESULT",
   )
 
-  expect Records.read(
-    day("2027-01-07"),
-    "tail\nN1",
-    "tail,hours\nN1,100",
-    header,
-  ) fails BadRecords { source: :results, .. }
+  expect n1_with_results(header).verdict().starts_with("results: ")
 }
 
 test "records that only just keep the rules are accepted" {
-  expect refusal(fleet: ["N1,2027-01-07,"]) == "accepted"
-  expect refusal(fleet: ["N1,,", "N2,2026-01-01,2026-01-01"]) == "accepted"
-  expect refusal(hours: ["N1,0"], results: ["N1,2027-01-07,0,clean"]) == "accepted"
+  expect n1_files(fleet: ["N1,2027-01-07,"]).verdict() == "accepted"
+  expect n1_files(fleet: ["N1,,", "N2,2026-01-01,2026-01-01"]).verdict() == "accepted"
+  expect n1_files(hours: ["N1,0"], results: ["N1,2027-01-07,0,clean"]).verdict() == "accepted"
 }
 
 test "an aircraft that has left can't have fewer hours than at an inspection either" {
-  expect refusal(["N1,,", "N2,,2026-06-01"], ["N1,100", "N2,4"], ["N2,2026-01-01,5,clean"])
+  files = files_of(["N1,,", "N2,,2026-06-01"], ["N1,100", "N2,4"], ["N2,2026-01-01,5,clean"])
+  expect files.verdict()
     == "results: line 2: N2 was inspected at 5.00 hours, but has flown only 4.00"
 }
 
@@ -134,11 +131,11 @@ test "results are refused just when two of them clash, and those are named" (row
 
   // A long list nearly always has a clash, so each shorter one is tried too.
   for size in 0..=rows.size {
-    answer = refusal(
+    answer = files_of(
       fleet: ["N1,,", "N2,2026-02-01,", "N3,,2026-02-01"],
       hours: ["N1,3", "N2,3"],
       results: lines[..size],
-    )
+    ).verdict()
 
     expected = clashes(rows[..size])
     if expected.is_empty() { expect answer == "accepted" } else { expect expected.has(answer) }
@@ -179,38 +176,32 @@ test "hours are refused just when they can't have been flown, and the result is 
   }
 
   lines = drawn.map(row => "n{row.id},{row.date()},{row.hours()},{row.result.name}")
-  expect expected == refusal(
+  files = files_of(
     fleet: ["N1,,", "N2,2027-01-07,", "N3,,2027-01-07"],
     hours: ["N1,100", "N2,100", "N3,100"],
     results: lines,
   )
+
+  expect files.verdict() == expected
 }
 
 test "the largest hours and the earliest date don't overflow" {
-  expect refusal(hours: ["N1,92233720368547758.07"], results: ["N1,0000-01-01,0,clean"])
+  expect n1_files(hours: ["N1,92233720368547758.07"], results: ["N1,0000-01-01,0,clean"]).verdict()
     == "results: N1's hours go up by more than 24 a day, from 0.00 on 0000-01-01 (line 2)"
       + " to 92233720368547758.07 now"
 }
 
 test "any other refusal comes before that of hours that can't have been flown" {
-  expect refusal(results: ["N1,2027-01-07,5,clean", "N2,2026-01-01,5,clean"])
+  expect n1_files(results: ["N1,2027-01-07,5,clean", "N2,2026-01-01,5,clean"]).verdict()
     == "results: line 3: N2 isn't in the fleet list"
-  expect refusal(fleet: ["N1,,", "N2,,"], hours: ["N1,100", "N2,9"], results: [
+
+  files = files_of(fleet: ["N1,,", "N2,,"], hours: ["N1,100", "N2,9"], results: [
     "N1,2027-01-07,5,clean", "N2,2026-01-01,6,clean", "N2,2026-01-02,5,clean",
   ])
+
+  expect files.verdict()
     == "results: N2's hours go down from 6.00 on 2026-01-01 (line 3) to 5.00 on 2026-01-02 (line 4)"
 }
-
-fn refusal_of_files(fleet: Str, hours: Str, results: Str) -> Text {
-  _ = Records.read(day("2027-01-07"), fleet, hours, results) catch e {
-    return "{e.source.name}: {e.message}"
-  }
-
-  "accepted"
-}
-
-const runs_on = "a quoted cell runs on into what looks like another row"
-  + " (remove a stray quote, or put the cell on one line)"
 
 test "a finding that two ditto marks have made part of a cell is refused" {
   results = """
@@ -220,20 +211,20 @@ test "a finding that two ditto marks have made part of a cell is refused" {
     N2,2026-02-01,7,finding,"
     """
 
-  expect refusal_of_files("tail\nN1\nN2", "tail,hours\nN1,9\nN2,9", results)
-    == "results: line 3: {runs_on}"
+  files = Files { fleet: "tail\nN1\nN2", hours: "tail,hours\nN1,9\nN2,9", results }
+  expect files.verdict() == "results: line 3: {runs_on}"
 }
 
 test "ditto marks don't give one aircraft the day that another left" {
   fleet = "tail,type,left\nN1,A320,\nN2,\",\nN3,\",2026-05-01\n"
-  expect refusal_of_files(fleet, "tail,hours\nN1,9\nN2,900", "tail,date,hours,result")
-    == "fleet: line 3: {runs_on}"
+  files = Files { fleet, hours: "tail,hours\nN1,9\nN2,900", results: "tail,date,hours,result" }
+  expect files.verdict() == "fleet: line 3: {runs_on}"
 }
 
 test "a remark of several lines is accepted, even with many commas or a date" {
   remark = each("cracks at\nframes 40, 41, 42, 43, 44", "see the report of\n2026-01-02\n")
   results = "tail,date,hours,result,remarks\nN1,2026-01-01,5,finding,\"{remark}\"\n"
-  expect refusal_of_files("tail\nN1", "tail,hours\nN1,9", results) == "accepted"
+  expect n1_with_results(results).verdict() == "accepted"
 }
 
 // What a person might type in a column that the planner ignores.
@@ -247,14 +238,18 @@ table Remark | cell: Str                    | is_stray: Bool {
   inches     | `crack 2"`                   | true
 }
 
-const plain_files: [[Text; 4]; 3] = [
-  ["tail,joined,left", "N1,,", "N2,2026-01-01,", "N3,,2026-05-01"],
-  ["tail,hours", "N1,9", "N2,8", "N3,7"],
-  [
-    "tail,date,hours,result", "N1,2026-01-01,5,clean", "N2,2026-02-01,6,finding",
-    "N1,2026-03-01,7,clean",
-  ],
+const plain_fleet: [Text] = ["tail,joined,left", "N1,,", "N2,2026-01-01,", "N3,,2026-05-01"]
+const plain_hours: [Text] = ["tail,hours", "N1,9", "N2,8", "N3,7"]
+
+const plain_results: [Text] = [
+  "tail,date,hours,result", "N1,2026-01-01,5,clean", "N2,2026-02-01,6,finding",
+  "N1,2026-03-01,7,clean",
 ]
+
+// `write` turns each file's lines into its text.
+fn plain_files(write: fn([Text]) -> Text) -> Files {
+  Files { fleet: write(plain_fleet), hours: write(plain_hours), results: write(plain_results) }
+}
 
 // Puts another cell in each line, before the column `at`, or at the end.
 fn with_column(lines: [Text], at: Size, added: [Text]) -> Text {
@@ -268,21 +263,22 @@ fn with_column(lines: [Text], at: Size, added: [Text]) -> Text {
   text
 }
 
-fn read_files(files: [Text]) -> Records {
-  Records.read(day("2027-01-07"), files[0], files[1], files[2])
-}
-
 type Column = Int where 0 <= it <= 4
 
 test "whatever an extra column holds, no row is lost or changed" (
   remarks: [Remark; 4],
   at: Column,
 ) {
-  var files = plain_files.map(lines => lines.join("\n"))
-  expected = read_files(files)
-  file = each(0..3)
-  files[file] = with_column(plain_files[file], at, remarks.map(remark => remark.cell))
-  week = read_files(files) catch _ {
+  var files = plain_files(lines => lines.join("\n"))
+  expected = files.read()
+  cells: List<Text> = remarks.map(remark => remark.cell)
+  match each(Source.all) {
+    :fleet => files.fleet = with_column(plain_fleet, at, cells)
+    :hours => files.hours = with_column(plain_hours, at, cells)
+    :results => files.results = with_column(plain_results, at, cells)
+  }
+
+  week = files.read() catch _ {
     expect remarks.any(remark => remark.is_stray)
     return
   }
@@ -310,7 +306,9 @@ table DateForm | cell: Str {
   blank        | ""
 }
 
-fn DateForm.is_accepted(self) -> Bool { refusal(results: ["N1,{@cell},5,clean"]) == "accepted" }
+fn DateForm.is_accepted(self) -> Bool {
+  n1_files(results: ["N1,{@cell},5,clean"]).verdict() == "accepted"
+}
 
 table ResultForm | cell: Str   | is_result: Bool {
   clean          | "clean"     | true
@@ -340,7 +338,7 @@ test "however results are written, an extra column never hides one" (
   var remarks: List<Text> = ["remarks", ""] + kept.map(row => row.remark.cell)
   if has_ditto_marks { (remarks[1], remarks[remarks.size - 1]) = (`"`, `"`) }
   results = with_column(lines, at, remarks)
-  week = read_files(["tail\nN1", "tail,hours\nN1,9", results]) catch _ { return }
+  week = n1_with_results(results).read() catch _ { return }
   expect week.inspections.size == kept.size + 1
 }
 
@@ -348,7 +346,7 @@ test "a remark's line with a row's commas is refused just if it has a date or a 
   row = WrittenRow { date: each(DateForm.all), result: each(ResultForm.all), remark: :empty }
   remark = each("see\n{row.line()},", "see\r\n,{row.line()}\r\nabove")
   results = "tail,date,hours,result,remarks\nN1,2026-01-01,5,clean,\"{remark}\"\n"
-  expect refusal_of_files("tail\nN1", "tail,hours\nN1,9", results)
+  expect n1_with_results(results).verdict()
     == if row.is_plainly_a_row() { "results: line 2: {runs_on}" } else { "accepted" }
 }
 
@@ -374,7 +372,7 @@ test "whatever becomes of the line breaks, no result is lost" (date: DateForm, b
     results.add("{line_break.text}{before}N1,{date.cell},5,finding{after}")
   }
 
-  week = read_files(["tail\nN1", "tail,hours\nN1,9", results]) catch _ {
+  week = n1_with_results(results).read() catch _ {
     expect breaks.any(line_break => line_break != :kept)
     return
   }
@@ -386,7 +384,7 @@ test "an extra heading is refused just if it's a date, and only in the results" 
   date = each(DateForm.all)
   (fleet, hours) = ("tail,{date.cell}\nN1,", "tail,hours,{date.cell}\nN1,9,")
   results = "\ntail,date,hours,result,finding,{date.cell}\nN1,2026-01-01,5,clean,,"
-  expect refusal_of_files(fleet, hours, results)
+  expect Files { fleet, hours, results }.verdict()
     == if date.is_accepted() {
       "results: line 2: the header seems to hold a row, since {date.cell.trim()} is a date"
     } else {
@@ -397,12 +395,12 @@ test "an extra heading is refused just if it's a date, and only in the results" 
 test "extra columns are ignored even if they share a name" {
   names = each("notes,notes", "Notes,notes", " , ")
   results = "tail,date,hours,result,{names}\nN1,2026-01-01,5,finding,a,b\n"
-  expect refusal_of_files("tail\nN1", "tail,hours\nN1,9", results) == "accepted"
+  expect n1_with_results(results).verdict() == "accepted"
 }
 
 test "spaces around a cell are ignored even if it's quoted" {
   results = "tail, date, hours, result, remarks\nN1, 2026-01-01, 5, finding, \"crack, frame 40\"\n"
-  expect refusal_of_files("tail\nN1", "tail,hours\nN1,9", results) == "accepted"
+  expect n1_with_results(results).verdict() == "accepted"
 }
 
 // How a cell is written, which makes no difference to what it says.
@@ -450,8 +448,8 @@ test "extra columns, quotes and spaces never change the records" (
   extras: Extras,
   styles: [Style; 5],
 ) {
-  expect read_files(plain_files.map(lines => restyled(lines, extras, styles)))
-    == read_files(plain_files.map(lines => lines.join("\n")))
+  expect plain_files(lines => restyled(lines, extras, styles)).read()
+    == plain_files(lines => lines.join("\n")).read()
 }
 
 // Any character that isn't printable ASCII. Most of those that can't be seen are named.
@@ -484,19 +482,19 @@ test "an optional column is read or refused, whatever has got into its heading" 
   heading = each("joined", "left", "Joined ", " LEFT")
   (hours, results) = ("tail,hours\nN1,9\nN2,9", "tail,date,hours,result")
   written = intruded(heading, intrusions)
-  week = read_files([fleet_with(written), hours, results]) catch e {
+  week = Files { fleet: fleet_with(written), hours, results }.read() catch e {
     expect written.trim() != heading.trim()
     expect e.message.contains("the column {heading.trim().lower_ascii()} ")
     return
   }
 
-  expect week == read_files([fleet_with(heading), hours, results])
+  expect week == Files { fleet: fleet_with(heading), hours, results }.read()
 }
 
 test "any other extra heading is ignored, whatever has got into it" (intrusions: Intrusions) {
   written = intruded(each("", "owner", "date left", "lef", "re-joined", "le ft"), intrusions)
   hours = "tail,hours,left\u{a0}\nN1,9,\nN2,9,"
   results = "tail,date,hours,result,joined\u{a0}"
-  expect read_files([fleet_with(written), hours, results])
-    == read_files(["tail\nN1\nN2", hours, results])
+  expect Files { fleet: fleet_with(written), hours, results }.read()
+    == Files { fleet: "tail\nN1\nN2", hours, results }.read()
 }
