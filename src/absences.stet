@@ -4,9 +4,9 @@ import ./records { Records, Tail }
 pub data NotInFleet { tail: Text }
 
 // The aircraft that these tail numbers name, in whatever case they're written.
-pub fn find(week: Records, given: [Text]) -> Set<Tail> {
+pub fn find(records: Records, given: [Text]) -> Set<Tail> {
   claim succeeds == every written in given {
-    Tail.of(written.upper_ascii()) is some(tail) and week.is_in_fleet(tail)
+    Tail.of(written.upper_ascii()) is some(tail) and records.is_in_fleet(tail)
   }
 
   claim if succeeds {
@@ -19,7 +19,7 @@ pub fn find(week: Records, given: [Text]) -> Set<Tail> {
   for written in given {
     capitals = written.upper_ascii()
     tail = Tail.of(capitals) else fail NotInFleet { tail: capitals }
-    listed = week.aircraft.get(tail) else fail NotInFleet { tail }
+    listed = records.aircraft.get(tail) else fail NotInFleet { tail }
     if listed.left is not none { fail NotInFleet { tail } }
     away.add(tail)
   }

@@ -9,7 +9,7 @@ import ./records { Inspection, Records, Tail }
 // since. One from before it joined counts as of its joining day, and only if it joined in an
 // escalation. None counts as of a day before the aircraft that had it joined.
 pub fn owed_since(
-  week: Records,
+  records: Records,
   awaiting: Set<Tail>,
   joined_in_escalation: Set<Tail>,
 ) -> Map<Tail, Date> {
@@ -18,15 +18,15 @@ pub fn owed_since(
   }
 
   claim if succeeds {
-    every tail, since in result { is_owed_since(week, joined_in_escalation, tail, since) }
+    every tail, since in result { is_owed_since(records, joined_in_escalation, tail, since) }
   }
 
-  notices = deciding_notices(week)
-  last_clean = clearance.last_clean_dates(week, week.date)
+  notices = deciding_notices(records)
+  last_clean = clearance.last_clean_dates(records, records.date)
   var owed = Map<Tail, Date>()
   for tail in awaiting {
     unanswered = first_from(notices, last_clean.get(tail)) else fail WrongAnswer.wrong_awaited
-    owed[tail] = if week.aircraft.get(tail)?.joined is some(joined)
+    owed[tail] = if records.aircraft.get(tail)?.joined is some(joined)
         and unanswered.found_on < joined {
       if joined_in_escalation.has(tail) {
         max(joined, unanswered.counts_from)
@@ -43,68 +43,68 @@ pub fn owed_since(
 
 // Some finding counts against the aircraft as of `since`, and none counts as of an earlier day.
 pub spec fn is_owed_since(
-  week: Records,
+  records: Records,
   joined_in_escalation: Set<Tail>,
   tail: Tail,
   since: Date,
 ) -> Bool {
-  (any found in week.inspections {
-    counts_as_of(week, joined_in_escalation, tail, found) == since
+  (any found in records.inspections {
+    counts_as_of(records, joined_in_escalation, tail, found) == since
   })
-    and every found in week.inspections {
-      if counts_as_of(week, joined_in_escalation, tail, found) is some(day) { since <= day }
+    and every found in records.inspections {
+      if counts_as_of(records, joined_in_escalation, tail, found) is some(day) { since <= day }
     }
 }
 
 spec fn counts_as_of(
-  week: Records,
+  records: Records,
   joined_in_escalation: Set<Tail>,
   tail: Tail,
   found: Inspection,
 ) -> Date? {
-  if found.result == :clean or findings.is_clean_since(week.inspections, tail, found.date) {
+  if found.result == :clean or findings.is_clean_since(records.inspections, tail, found.date) {
     return none
   }
 
-  earliest = not_before_joining(week, found.tail, found.date)
-  joined = week.aircraft.get(tail)?.joined else return earliest
+  earliest = not_before_joining(records, found.tail, found.date)
+  joined = records.aircraft.get(tail)?.joined else return earliest
   if joined <= found.date {
     earliest
   } else if joined_in_escalation.has(tail) {
-    not_before_joining(week, found.tail, joined)
+    not_before_joining(records, found.tail, joined)
   } else {
     none
   }
 }
 
-spec fn not_before_joining(week: Records, tail: Tail, day: Date) -> Date {
-  if week.aircraft.get(tail)?.joined is some(joined) and day < joined { joined } else { day }
+spec fn not_before_joining(records: Records, tail: Tail, day: Date) -> Date {
+  if records.aircraft.get(tail)?.joined is some(joined) and day < joined { joined } else { day }
 }
 
 // A finding's own day, which a clean result has to follow, and the first day that it can count.
 data Notice { found_on: Date, counts_from: Date }
 
-fn Notice.of(week: Records, found: Inspection) -> Notice {
-  joined = week.aircraft.get(found.tail)?.joined else found.date
+fn Notice.of(records: Records, found: Inspection) -> Notice {
+  joined = records.aircraft.get(found.tail)?.joined else found.date
   Notice { found_on: found.date, counts_from: max(found.date, joined) }
 }
 
 // A finding can't decide a due date if another is no older, and counts no later. Without those,
 // the rest are in order by both of their days.
-fn deciding_notices(week: Records) -> List<Notice> {
+fn deciding_notices(records: Records) -> List<Notice> {
   claim are_in_order(result)
   claim every notice in result {
-    any found in week.inspections {
-      found.result == :finding and Notice.of(week, found) == notice
+    any found in records.inspections {
+      found.result == :finding and Notice.of(records, found) == notice
     }
   }
 
-  claim every found in week.inspections {
-    if found.result == :finding { is_covered(Notice.of(week, found), result) }
+  claim every found in records.inspections {
+    if found.result == :finding { is_covered(Notice.of(records, found), result) }
   }
 
-  finds = week.inspections.filter(done => done.result == :finding)
-  sorted = finds.map(found => Notice.of(week, found)).sorted_by(notice => notice.counts_from)
+  finds = records.inspections.filter(done => done.result == :finding)
+  sorted = finds.map(found => Notice.of(records, found)).sorted_by(notice => notice.counts_from)
   var deciding = List<Notice>()
   for at, notice in sorted {
     invariant are_in_order(deciding) and every kept in deciding { sorted[..at].has(kept) }

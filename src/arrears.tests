@@ -3,10 +3,10 @@ import ./plan { Plan }
 import ./sampler { Sampling }
 
 // Since when N2, which an escalation awaits, has owed a clean inspection.
-fn n2_owes_since(week: Records) -> Text {
-  made = Plan.make(week, 25)
+fn n2_owes_since(records: Records) -> Text {
+  made = Plan.make(records, 25)
   :open(_, awaiting) = made.escalation else panic("N2 hasn't answered the latest finding")
-  "{owed_since(week, awaiting, made.joined_in_escalation).get("N2") else panic("N2 is awaited")}"
+  "{owed_since(records, awaiting, made.joined_in_escalation).get("N2") else panic("N2 is awaited")}"
 }
 
 // N1 had findings on March 1 and December 1.

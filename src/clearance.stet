@@ -5,22 +5,22 @@ import ./records { Aircraft, Records, Tail }
 import ./sampler { Escalation }
 
 // For each finding, there's been a day by which the whole fleet had been inspected clean since.
-pub spec fn every_finding_is_cleared(week: Records) -> Bool {
-  every found in week.inspections {
+pub spec fn every_finding_is_cleared(records: Records) -> Bool {
+  every found in records.inspections {
     if found.result == :finding {
       any day: Date {
-        day <= week.date and was_inspected_clean(week, found.date, day)
+        day <= records.date and was_inspected_clean(records, found.date, day)
       }
     }
   }
 }
 
 // The fleet had aircraft on `day`, and each had had a clean inspection on a day after `found_on`.
-pub spec fn was_inspected_clean(week: Records, found_on: Date, day: Date) -> Bool {
-  (any _, aircraft in week.aircraft { is_member(aircraft, day) })
-    and every tail, aircraft in week.aircraft {
+pub spec fn was_inspected_clean(records: Records, found_on: Date, day: Date) -> Bool {
+  (any _, aircraft in records.aircraft { is_member(aircraft, day) })
+    and every tail, aircraft in records.aircraft {
       if is_member(aircraft, day) {
-        any done in week.inspections {
+        any done in records.inspections {
           done.tail == tail and done.result == :clean and found_on < done.date <= day
         }
       }
@@ -34,11 +34,11 @@ spec fn is_member(aircraft: Aircraft, day: Date) -> Bool {
 
 // By `day`, each aircraft with a finding had had a later clean inspection, or had left. Unlike the
 // rule above, this covers one that had yet to join.
-pub spec fn were_reinspected(week: Records, day: Date) -> Bool {
-  every found in week.inspections {
+pub spec fn were_reinspected(records: Records, day: Date) -> Bool {
+  every found in records.inspections {
     if found.result == :finding {
-      (week.aircraft.get(found.tail)?.left is some(left) and left <= day)
-        or any done in week.inspections {
+      (records.aircraft.get(found.tail)?.left is some(left) and left <= day)
+        or any done in records.inspections {
           done.tail == found.tail and done.result == :clean and found.date < done.date <= day
         }
     }
@@ -46,26 +46,26 @@ pub spec fn were_reinspected(week: Records, day: Date) -> Bool {
 }
 
 // Returns true if the escalation isn't open, and the records bear that out.
-pub fn is_confirmed(week: Records, escalation: Escalation) -> Bool {
-  claim if result { every_finding_is_cleared(week) }
+pub fn is_confirmed(records: Records, escalation: Escalation) -> Bool {
+  claim if result { every_finding_is_cleared(records) }
 
   match escalation {
-    :no_findings => week.inspections.all(done => done.result == :clean)
+    :no_findings => records.inspections.all(done => done.result == :clean)
     :open(_, _) => false
-    :closed(finding, day) => day <= week.date
-      and week.inspections.all(done => done.result == :clean or done.date <= finding.date)
-      and is_fleet_clean(week, finding.date, day)
-      and confirms_reinspections(week, day)
+    :closed(finding, day) => day <= records.date
+      and records.inspections.all(done => done.result == :clean or done.date <= finding.date)
+      and is_fleet_clean(records, finding.date, day)
+      and confirms_reinspections(records, day)
   }
 }
 
-fn is_fleet_clean(week: Records, found_on: Date, day: Date) -> Bool {
-  claim result == was_inspected_clean(week, found_on, day)
+fn is_fleet_clean(records: Records, found_on: Date, day: Date) -> Bool {
+  claim result == was_inspected_clean(records, found_on, day)
 
   var clean = Set<Tail>()
-  for at, done in week.inspections {
+  for at, done in records.inspections {
     invariant every tail: Tail {
-      clean.has(tail) == any seen in week.inspections[..at] {
+      clean.has(tail) == any seen in records.inspections[..at] {
         seen.tail == tail and seen.result == :clean and found_on < seen.date <= day
       }
     }
@@ -73,37 +73,37 @@ fn is_fleet_clean(week: Records, found_on: Date, day: Date) -> Bool {
     if done.result == :clean and found_on < done.date <= day { clean.add(done.tail) }
   }
 
-  week.aircraft.any((_, aircraft) => was_in_fleet(aircraft, day))
-    and week.aircraft.all((tail, aircraft) => clean.has(tail) or not was_in_fleet(aircraft, day))
+  records.aircraft.any((_, aircraft) => was_in_fleet(aircraft, day))
+    and records.aircraft.all((tail, aircraft) => clean.has(tail) or not was_in_fleet(aircraft, day))
 }
 
-fn confirms_reinspections(week: Records, day: Date) -> Bool {
-  claim result == were_reinspected(week, day)
+fn confirms_reinspections(records: Records, day: Date) -> Bool {
+  claim result == were_reinspected(records, day)
 
-  last_clean = last_clean_dates(week, day)
-  week.inspections.all(found => {
+  last_clean = last_clean_dates(records, day)
+  records.inspections.all(found => {
     found.result == :clean
-      or (week.aircraft.get(found.tail)?.left is some(left) and left <= day)
+      or (records.aircraft.get(found.tail)?.left is some(left) and left <= day)
       or (last_clean.get(found.tail) is some(last) and found.date < last)
   })
 }
 
 // Each aircraft's latest clean inspection, up to and including `day`.
-pub fn last_clean_dates(week: Records, day: Date) -> Map<Tail, Date> {
+pub fn last_clean_dates(records: Records, day: Date) -> Map<Tail, Date> {
   claim every tail: Tail {
     every since: Date {
-      (result.get(tail) is some(last) and since < last) == any done in week.inspections {
+      (result.get(tail) is some(last) and since < last) == any done in records.inspections {
         done.tail == tail and done.result == :clean and since < done.date <= day
       }
     }
   }
 
   var last_clean = Map<Tail, Date>()
-  for at, done in week.inspections {
+  for at, done in records.inspections {
     invariant every tail: Tail {
       every since: Date {
         (last_clean.get(tail) is some(last) and since < last)
-          == any seen in week.inspections[..at] {
+          == any seen in records.inspections[..at] {
             seen.tail == tail and seen.result == :clean and since < seen.date <= day
           }
       }

@@ -59,8 +59,8 @@ fn printed_status(fleet: [Drawn]) -> Text {
     }
   }
 
-  week = records_of(listed, hours, results)
-  "{report.text(Plan.make(week, 25)).lines()[4]}"
+  records = records_of(listed, hours, results)
+  "{report.text(Plan.make(records, 25)).lines()[4]}"
 }
 
 test "an escalation closes on the first day that it can, and stays closed" (

@@ -5,13 +5,13 @@ import ./records { Inspection, Records, Tail }
 import ./sampler { Finding }
 
 // No finding is later, and it names each aircraft that had one that day, once, and no other.
-pub spec fn is_latest(week: Records, finding: Finding) -> Bool {
-  is_newest = every done in week.inspections {
+pub spec fn is_latest(records: Records, finding: Finding) -> Bool {
+  is_newest = every done in records.inspections {
     if done.result == :finding { done.date <= finding.date }
   }
 
   names_all = every tail: Tail {
-    finding.tails.has(tail) == had_finding(week.inspections, tail, finding.date)
+    finding.tails.has(tail) == had_finding(records.inspections, tail, finding.date)
   }
 
   is_newest and names_all and finding.tails.size > 0 and finding.tails.all_distinct(tail => tail)
@@ -25,10 +25,10 @@ spec fn had_finding(results: [Inspection], tail: Tail, day: Date) -> Bool {
 
 // It awaits just the aircraft in the fleet that have had no clean inspection since the day of the
 // finding. If there were none, it should have closed.
-pub spec fn awaits(week: Records, found_on: Date, awaiting: Set<Tail>) -> Bool {
+pub spec fn awaits(records: Records, found_on: Date, awaiting: Set<Tail>) -> Bool {
   awaiting.size > 0 and every tail: Tail {
     awaiting.has(tail)
-      == (week.is_in_fleet(tail) and not is_clean_since(week.inspections, tail, found_on))
+      == (records.is_in_fleet(tail) and not is_clean_since(records.inspections, tail, found_on))
   }
 }
 
@@ -38,13 +38,13 @@ pub spec fn is_clean_since(results: [Inspection], tail: Tail, found_on: Date) ->
   }
 }
 
-pub fn confirms_finding(week: Records, finding: Finding) -> Bool {
-  claim result == is_latest(week, finding)
+pub fn confirms_finding(records: Records, finding: Finding) -> Bool {
+  claim result == is_latest(records, finding)
 
   var found = Set<Tail>()
-  for at, done in week.inspections {
+  for at, done in records.inspections {
     invariant every tail: Tail {
-      found.has(tail) == had_finding(week.inspections[..at], tail, finding.date)
+      found.has(tail) == had_finding(records.inspections[..at], tail, finding.date)
     }
 
     if done.result == :clean { continue }
@@ -56,14 +56,15 @@ pub fn confirms_finding(week: Records, finding: Finding) -> Bool {
   named == found and named.size == finding.tails.size and not named.is_empty()
 }
 
-pub fn confirms_awaiting(week: Records, found_on: Date, awaiting: Set<Tail>) -> Bool {
-  claim result == awaits(week, found_on, awaiting)
+pub fn confirms_awaiting(records: Records, found_on: Date, awaiting: Set<Tail>) -> Bool {
+  claim result == awaits(records, found_on, awaiting)
 
-  var outstanding = week.fleet()
-  for at, done in week.inspections {
+  var outstanding = records.fleet()
+  for at, done in records.inspections {
     invariant every tail: Tail {
       outstanding.has(tail)
-        == (week.is_in_fleet(tail) and not is_clean_since(week.inspections[..at], tail, found_on))
+        == (records.is_in_fleet(tail)
+          and not is_clean_since(records.inspections[..at], tail, found_on))
     }
 
     if done.result == :clean and done.date > found_on { outstanding.swap_remove(done.tail) }

@@ -164,9 +164,9 @@ fn Model.printed(self) -> List<Text> {
     }
   }
 
-  week = records_of(listed, hours, results)
-  interval = Interval.holding(week.date, day(date(@start)), @days) else panic("it's in range")
-  text = report.interval_text(Progress.make(week, @percent, interval, Set.of(@away.reversed())))
+  records = records_of(listed, hours, results)
+  interval = Interval.holding(records.date, day(date(@start)), @days) else panic("it's in range")
+  text = report.interval_text(Progress.make(records, @percent, interval, Set.of(@away.reversed())))
   text.lines()[5..].filter(line => line != "").map(line => line.words().list().join(" "))
 }
 

@@ -52,9 +52,9 @@ fn chosen_interval(options: Options, date: Date) -> Interval? {
   Interval.holding(date, start, days) else fail Failure { exit_code: 2, message }
 }
 
-fn plan_text(week: Records, percent: Percent, interval: Interval?, away: Set<Tail>) -> Text {
-  current = interval else return report.text(Plan.make(week, percent, away))
-  report.interval_text(Progress.make(week, percent, current, away))
+fn plan_text(records: Records, percent: Percent, interval: Interval?, away: Set<Tail>) -> Text {
+  current = interval else return report.text(Plan.make(records, percent, away))
+  report.interval_text(Progress.make(records, percent, current, away))
 }
 
 spec fn is_given(options: Options, away: Set<Tail>) -> Bool {
@@ -75,17 +75,17 @@ fn run(options: Options) {
         and read(options.hours) returned hours
         and read(options.results) returned results
         and if options.start is some(start) and options.days is some(days) {
-          any Progress.make(week, percent, interval, away) returned made {
+          any Progress.make(records, percent, interval, away) returned made {
             printed == report.interval_text(made).bytes
-              and identical(loaded, week)
+              and identical(loaded, records)
               and percent == options.percent
               and is_given(options, away)
               and Interval.holding(date, start, days) == interval
           }
         } else {
-          any Plan.make(week, percent, away) returned checked {
+          any Plan.make(records, percent, away) returned checked {
             printed == report.text(checked).bytes
-              and identical(loaded, week)
+              and identical(loaded, records)
               and percent == options.percent
               and is_given(options, away)
           }
@@ -96,15 +96,15 @@ fn run(options: Options) {
   date = options.date else today()
   interval = chosen_interval(options, date)
   (fleet, hours, results) = (read(options.fleet), read(options.hours), read(options.results))
-  week = Records.read(date, fleet, hours, results) catch e {
+  records = Records.read(date, fleet, hours, results) catch e {
     fail Failure { exit_code: 1, message: "{e.source.title}: {e.message}" }
   }
 
-  away = absences.find(week, options.away) catch e {
+  away = absences.find(records, options.away) catch e {
     fail Failure { exit_code: 2, message: "--away: \"{e.tail}\" isn't in the fleet now" }
   }
 
-  text = plan_text(week, options.percent, interval, away) catch e {
+  text = plan_text(records, options.percent, interval, away) catch e {
     fail Failure { exit_code: 4, message: "the sampling module is at fault: {e.message}" }
   }
 

@@ -84,8 +84,8 @@ fn Model.check(self, percent: Percent, is_reversed: Bool, is_away: [Bool; 10]) {
   }
 
   results = if is_reversed { @results.reversed() } else { copy @results }
-  week = records_of(fleet, hours, results)
-  made = Plan.make(week, percent)
+  records = records_of(fleet, hours, results)
+  made = Plan.make(records, percent)
   expect made.sample == @sample(percent)
   expect made.fleet.map((_, standing) => standing.hours_since.units)
     == @fleet().map(id => @aircraft[id].since * 100)
@@ -97,7 +97,7 @@ fn Model.check(self, percent: Percent, is_reversed: Bool, is_away: [Bool; 10]) {
   }
 
   away = @fleet().filter(id => is_away[id])
-  passing_over = Plan.make(week, percent, Set.of(away.map(id => Tail("N{id}"))))
+  passing_over = Plan.make(records, percent, Set.of(away.map(id => Tail("N{id}"))))
   expect passing_over.sample == @sample(percent, away)
   expect passing_over.fleet == made.fleet and passing_over.escalation == made.escalation
 }

@@ -84,24 +84,24 @@ pub fn required_size(percent: Percent, fleet_size: Size) -> Size {
   Size((i128(percent.units) * fleet_size + 9_999) / 10_000)
 }
 
-pub fn Plan.make(week: Records, percent: Percent, away: Set<Tail> = Set()) -> Plan {
-  claim if succeeds { result.date == week.date and result.percent == percent }
+pub fn Plan.make(records: Records, percent: Percent, away: Set<Tail> = Set()) -> Plan {
+  claim if succeeds { result.date == records.date and result.percent == percent }
   claim if succeeds { identical(result.away, away) }
   claim if succeeds {
-    every tail: Tail { result.fleet.has(tail) == week.is_in_fleet(tail) }
+    every tail: Tail { result.fleet.has(tail) == records.is_in_fleet(tail) }
   }
 
   claim if succeeds {
-    every tail, standing in result.fleet { standings.is_true(week, tail, standing) }
+    every tail, standing in result.fleet { standings.is_true(records, tail, standing) }
   }
 
   // By the records, whatever the sampler says, an aircraft is only left out if one that has flown
   // longer since its last inspection is in the sample.
   claim if succeeds {
     every tail: Tail {
-      if week.is_in_fleet(tail) and not result.sample.has(tail) {
+      if records.is_in_fleet(tail) and not result.sample.has(tail) {
         any chosen in result.sample {
-          standings.hours_since(week, chosen) > standings.hours_since(week, tail)
+          standings.hours_since(records, chosen) > standings.hours_since(records, tail)
         }
       }
     }
@@ -109,33 +109,33 @@ pub fn Plan.make(week: Records, percent: Percent, away: Set<Tail> = Set()) -> Pl
 
   // No aircraft is spared while a finding is outstanding, whatever the sampler says.
   claim if succeeds {
-    clearance.every_finding_is_cleared(week) or every tail: Tail {
-      if week.is_in_fleet(tail) { result.sample.has(tail) }
+    clearance.every_finding_is_cleared(records) or every tail: Tail {
+      if records.is_in_fleet(tail) { result.sample.has(tail) }
     }
   }
 
   // Whenever an aircraft joined, its own finding keeps an escalation open until it's found clean.
   claim if succeeds {
-    result.escalation is :open(_, _) or every found in week.inspections {
-      if found.result == :finding and week.is_in_fleet(found.tail) {
-        any done in week.inspections {
+    result.escalation is :open(_, _) or every found in records.inspections {
+      if found.result == :finding and records.is_in_fleet(found.tail) {
+        any done in records.inspections {
           done.tail == found.tail and done.result == :clean and found.date < done.date
         }
       }
     }
   }
 
-  claim if succeeds { is_true_escalation(week, result.escalation) }
+  claim if succeeds { is_true_escalation(records, result.escalation) }
 
-  state = Sampler.of(week)
-  tails = week.fleet()
+  state = Sampler.of(records)
+  tails = records.fleet()
   var fleet = Map<Tail, Standing>()
   for tail in tails { fleet[tail] = state.standing(tail) }
-  if not standings.are_confirmed(week, fleet) { fail WrongAnswer.wrong_standing }
+  if not standings.are_confirmed(records, fleet) { fail WrongAnswer.wrong_standing }
   prove every tail, standing in fleet {
-    standing.hours_since.units == standings.hours_since(week, tail)
+    standing.hours_since.units == standings.hours_since(records, tail)
   } by {
-    standings.counts_hours_since(week, tail, standing)
+    standings.counts_hours_since(records, tail, standing)
   }
 
   size = required_size(percent, fleet.size)
@@ -146,7 +146,7 @@ pub fn Plan.make(week: Records, percent: Percent, away: Set<Tail> = Set()) -> Pl
   if not Set.of(ranked).has_all(highest) { fail WrongAnswer.misses_highest_time }
 
   escalation = state.escalation()
-  check_escalation(week, escalation)
+  check_escalation(records, escalation)
   if escalation is :open(_, _) and not Set.of(ranked).has_all(tails) {
     fail WrongAnswer.misses_escalation
   }
@@ -157,36 +157,45 @@ pub fn Plan.make(week: Records, percent: Percent, away: Set<Tail> = Set()) -> Pl
   proof absences.spares_suffice(fleet.keys(), ranked, away, size)
   proof pigeonhole(sample, tail => tail, ranked)
   joined_in_escalation = state.joined_in_escalation()
-  Plan { date: week.date, percent, fleet, escalation, away, ranked, sample, joined_in_escalation }
+  Plan {
+    date: records.date,
+    percent,
+    fleet,
+    escalation,
+    away,
+    ranked,
+    sample,
+    joined_in_escalation,
+  }
 }
 
 // The records bear out each thing that the escalation says.
-pub spec fn is_true_escalation(week: Records, escalation: Escalation) -> Bool {
+pub spec fn is_true_escalation(records: Records, escalation: Escalation) -> Bool {
   match escalation {
-    :no_findings => every done in week.inspections { done.result == :clean }
+    :no_findings => every done in records.inspections { done.result == :clean }
     :open(finding, awaiting) =>
-      findings.is_latest(week, finding) and findings.awaits(week, finding.date, awaiting)
-    :closed(finding, day) => findings.is_latest(week, finding)
-      and day <= week.date
-      and clearance.was_inspected_clean(week, finding.date, day)
-      and clearance.were_reinspected(week, day)
+      findings.is_latest(records, finding) and findings.awaits(records, finding.date, awaiting)
+    :closed(finding, day) => findings.is_latest(records, finding)
+      and day <= records.date
+      and clearance.was_inspected_clean(records, finding.date, day)
+      and clearance.were_reinspected(records, day)
   }
 }
 
-fn check_escalation(week: Records, escalation: Escalation) {
-  claim succeeds == is_true_escalation(week, escalation)
+fn check_escalation(records: Records, escalation: Escalation) {
+  claim succeeds == is_true_escalation(records, escalation)
   claim if succeeds {
-    escalation is :open(_, _) or clearance.every_finding_is_cleared(week)
+    escalation is :open(_, _) or clearance.every_finding_is_cleared(records)
   }
 
   if escalation is :open(finding, awaiting) {
-    if not findings.confirms_finding(week, finding) { fail WrongAnswer.wrong_finding }
-    if not findings.confirms_awaiting(week, finding.date, awaiting) {
+    if not findings.confirms_finding(records, finding) { fail WrongAnswer.wrong_finding }
+    if not findings.confirms_awaiting(records, finding.date, awaiting) {
       fail WrongAnswer.wrong_awaited
     }
-  } else if not clearance.is_confirmed(week, escalation) {
+  } else if not clearance.is_confirmed(records, escalation) {
     fail WrongAnswer.misses_finding
-  } else if escalation is :closed(finding, _) and not findings.confirms_finding(week, finding) {
+  } else if escalation is :closed(finding, _) and not findings.confirms_finding(records, finding) {
     fail WrongAnswer.wrong_finding
   }
 }

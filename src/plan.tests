@@ -33,8 +33,8 @@ test "an aircraft that's away stays in the sample if it would be too small witho
 }
 
 test "an aircraft that's away stays in the sample during an escalation" {
-  week = three_aircraft(["N1,2026-03-01,0,finding"])
-  expect Plan.make(week, 25, tails_of("N1 N3")).sample == ["N2", "N3", "N1"]
+  records = three_aircraft(["N1,2026-03-01,0,finding"])
+  expect Plan.make(records, 25, tails_of("N1 N3")).sample == ["N2", "N3", "N1"]
 }
 
 // `answer_next` stands in for a bug in the Rust.
@@ -61,14 +61,15 @@ test "a miscount that would leave out the highest-time aircraft is refused" {
 }
 
 test "only the standing from the most hours of the latest date is accepted" {
-  week = three_aircraft(["N1,2026-02-01,4,clean", "N1,2026-02-01,6,clean", "N1,2026-01-01,2,clean"])
+  records =
+    three_aircraft(["N1,2026-02-01,4,clean", "N1,2026-02-01,6,clean", "N1,2026-01-01,2,clean"])
   last_inspected = each<Date?>(none, day("2026-01-01"), day("2026-02-01"), day("2026-02-02"))
   hours_since = each<Hours>(0, 3.99, 4, 4.01, 6, 8, 10)
   Sampling.standing.answer_next(Standing { last_inspected, hours_since })
   if last_inspected == day("2026-02-01") and hours_since == 4 {
-    expect Plan.make(week, 25).sample == ["N2"]
+    expect Plan.make(records, 25).sample == ["N2"]
   } else {
-    expect Plan.make(week, 25) fails WrongAnswer.wrong_standing
+    expect Plan.make(records, 25) fails WrongAnswer.wrong_standing
   }
 }
 
@@ -109,14 +110,14 @@ test "an escalation that's closed too early, in the future or for an older findi
 }
 
 test "an escalation that's closed before the aircraft with the finding joined is refused" {
-  week = records_of(
+  records = records_of(
     ["N1,,", "N2,2026-04-01,"],
     ["N1,10", "N2,5"],
     ["N2,2026-03-01,0,finding", "N1,2026-03-02,0,clean"],
   )
 
   Sampling.escalation.answer_next(:closed(finding_of("2026-03-01", "N2"), day("2026-03-02")))
-  expect Plan.make(week, 50) fails WrongAnswer.misses_finding
+  expect Plan.make(records, 50) fails WrongAnswer.misses_finding
 }
 
 // N1 and N2 had findings on March 1, and only N3 has been inspected clean on a later day.

@@ -37,12 +37,12 @@ spec fn Progress.has(self, tail: Tail) -> Bool {
 
 // It's in the fleet and has a result in this interval. While an escalation is open, that has to be
 // on a later day than every finding, which also means that it's clean.
-spec fn earns_credit(week: Records, escalation: Escalation, first: Date, tail: Tail) -> Bool {
-  week.is_in_fleet(tail) and any done in week.inspections {
+spec fn earns_credit(records: Records, escalation: Escalation, first: Date, tail: Tail) -> Bool {
+  records.is_in_fleet(tail) and any done in records.inspections {
     done.tail == tail
       and first <= done.date
       and if escalation is :open(_, _) {
-        done.result == :clean and every found in week.inspections {
+        done.result == :clean and every found in records.inspections {
           if found.result == :finding { found.date < done.date }
         }
       }
@@ -51,59 +51,59 @@ spec fn earns_credit(week: Records, escalation: Escalation, first: Date, tail: T
 
 // The finding is from before `first`, on an aircraft that had joined before then, and `tail` has
 // had no clean result since.
-spec fn is_left_unanswered(week: Records, first: Date, tail: Tail, found: Inspection) -> Bool {
+spec fn is_left_unanswered(records: Records, first: Date, tail: Tail, found: Inspection) -> Bool {
   found.result == :finding
     and found.date < first
-    and not (week.aircraft.get(found.tail)?.joined is some(joined) and first <= joined)
-    and not findings.is_clean_since(week.inspections, tail, found.date)
+    and not (records.aircraft.get(found.tail)?.joined is some(joined) and first <= joined)
+    and not findings.is_clean_since(records.inspections, tail, found.date)
 }
 
 // It was already in the fleet at such a finding.
-spec fn is_late(week: Records, first: Date, tail: Tail) -> Bool {
-  week.is_in_fleet(tail) and any found in week.inspections {
-    is_left_unanswered(week, first, tail, found)
-      and not (week.aircraft.get(tail)?.joined is some(joined) and found.date < joined)
+spec fn is_late(records: Records, first: Date, tail: Tail) -> Bool {
+  records.is_in_fleet(tail) and any found in records.inspections {
+    is_left_unanswered(records, first, tail, found)
+      and not (records.aircraft.get(tail)?.joined is some(joined) and found.date < joined)
   }
 }
 
 // It has left such a finding unanswered, and had itself joined before `first`.
-spec fn can_be_overdue(week: Records, first: Date, tail: Tail) -> Bool {
-  not (week.aircraft.get(tail)?.joined is some(joined) and first <= joined)
-    and any found in week.inspections { is_left_unanswered(week, first, tail, found) }
+spec fn can_be_overdue(records: Records, first: Date, tail: Tail) -> Bool {
+  not (records.aircraft.get(tail)?.joined is some(joined) and first <= joined)
+    and any found in records.inspections { is_left_unanswered(records, first, tail, found) }
 }
 
 pub fn Progress.make(
-  week: Records,
+  records: Records,
   percent: Percent,
   interval: Interval,
   away: Set<Tail> = Set(),
 ) -> Progress {
-  require interval.first <= week.date <= interval.last
+  require interval.first <= records.date <= interval.last
   claim if succeeds {
-    result.interval == interval and Plan.make(week, percent, away) returned result.basis
+    result.interval == interval and Plan.make(records, percent, away) returned result.basis
   }
 
   claim if succeeds {
     every tail: Tail {
-      result.done.has(tail) == earns_credit(week, result.basis.escalation, interval.first, tail)
+      result.done.has(tail) == earns_credit(records, result.basis.escalation, interval.first, tail)
     }
   }
 
   claim if succeeds {
     every tail: Tail {
-      if standings.is_highest_time(week, interval.first, tail) { result.has(tail) }
+      if standings.is_highest_time(records, interval.first, tail) { result.has(tail) }
     }
   }
 
   claim if succeeds and result.basis.escalation is :open(_, _) {
-    every tail: Tail { result.has(tail) == week.is_in_fleet(tail) }
+    every tail: Tail { result.has(tail) == records.is_in_fleet(tail) }
   }
 
   // Whatever the sampler says, an escalation can't overrun its interval without a word.
   claim if succeeds {
     every tail: Tail {
-      if is_late(week, interval.first, tail) {
-        any visit in result.to_inspect { visit.tail == tail and visit.due < week.date }
+      if is_late(records, interval.first, tail) {
+        any visit in result.to_inspect { visit.tail == tail and visit.due < records.date }
       }
     }
   }
@@ -111,7 +111,7 @@ pub fn Progress.make(
   // No aircraft is overdue for what the airline couldn't have acted on before this interval.
   claim if succeeds {
     every visit in result.to_inspect {
-      if visit.due < week.date { can_be_overdue(week, interval.first, visit.tail) }
+      if visit.due < records.date { can_be_overdue(records, interval.first, visit.tail) }
     }
   }
 
@@ -120,53 +120,59 @@ pub fn Progress.make(
     every visit in result.to_inspect {
       not away.has(visit.tail)
         or result.basis.escalation is :open(_, _)
-        or standings.is_highest_time(week, interval.first, visit.tail)
+        or standings.is_highest_time(records, interval.first, visit.tail)
         or not plan.can_fill(percent, result.basis.fleet.size, away, result.basis.fleet.keys())
     }
   }
 
-  basis = Plan.make(week, percent, away)
+  basis = Plan.make(records, percent, away)
   done = list_done(basis, interval)
-  highest = standings.highest_time(week, interval.first)
+  highest = standings.highest_time(records, interval.first)
   owed = if basis.escalation is :open(_, awaiting) {
-    arrears.owed_since(week, awaiting, basis.joined_in_escalation)
+    arrears.owed_since(records, awaiting, basis.joined_in_escalation)
   } else {
     Map<Tail, Date>()
   }
 
   prove every tail, since in owed {
-    if since < interval.first { can_be_overdue(week, interval.first, tail) }
+    if since < interval.first { can_be_overdue(records, interval.first, tail) }
   } by {
-    arrears_are_old(week, basis.joined_in_escalation, interval.first, tail, since)
+    arrears_are_old(records, basis.joined_in_escalation, interval.first, tail, since)
   }
 
   chosen = choose(basis, interval, done, highest)
   to_inspect = schedule(basis, interval, chosen, highest, owed)
   prove every tail: Tail {
-    done.has(tail) == earns_credit(week, basis.escalation, interval.first, tail)
+    done.has(tail) == earns_credit(records, basis.escalation, interval.first, tail)
   } by {
-    credit_is_earned(week, basis, interval, tail)
+    credit_is_earned(records, basis, interval, tail)
   }
 
   prove every tail in highest { done.has(tail) or chosen.has(tail) } by {
-    highest_time_is_sampled(week, basis, interval, tail)
+    highest_time_is_sampled(records, basis, interval, tail)
   }
 
   prove every tail: Tail {
-    if is_late(week, interval.first, tail) {
+    if is_late(records, interval.first, tail) {
       chosen.has(tail) and owed.get(tail) is some(since) and since < interval.first
     }
   } by {
-    late_is_awaited(week, basis, interval.first, tail)
+    late_is_awaited(records, basis, interval.first, tail)
   }
 
   prove if basis.escalation is :open(_, _) {
     every tail: Tail {
-      week.is_in_fleet(tail) == (done.has(tail) or chosen.has(tail))
+      records.is_in_fleet(tail) == (done.has(tail) or chosen.has(tail))
     }
   }
 
-  Progress { basis, interval, previous: tally_previous(week, percent, interval), done, to_inspect }
+  Progress {
+    basis,
+    interval,
+    previous: tally_previous(records, percent, interval),
+    done,
+    to_inspect,
+  }
 }
 
 fn was_inspected(basis: Plan, interval: Interval, tail: Tail) -> Bool {
@@ -248,10 +254,11 @@ fn schedule(
   visits.sorted_by(visit => visit.due)
 }
 
-fn tally_previous(week: Records, percent: Percent, interval: Interval) -> Tally {
-  results = week.inspections.filter(done => interval.previous_has(done.date))
+fn tally_previous(records: Records, percent: Percent, interval: Interval) -> Tally {
+  results = records.inspections.filter(done => interval.previous_has(done.date))
   inspected = Set.of(results.map(done => done.tail))
-  fleet = week.aircraft.values().filter(aircraft => was_in_fleet_before(aircraft, interval.first))
+  fleet =
+    records.aircraft.values().filter(aircraft => was_in_fleet_before(aircraft, interval.first))
   Tally {
     inspected: fleet.count(aircraft => inspected.has(aircraft.tail)),
     required: plan.required_size(percent, fleet.size),
@@ -265,45 +272,47 @@ fn was_in_fleet_before(aircraft: Aircraft, first: Date) -> Bool {
 }
 
 // What the lemmas below need to know of a checked Plan.
-spec fn is_plan_of(week: Records, basis: Plan) -> Bool {
-  (every tail: Tail { basis.fleet.has(tail) == week.is_in_fleet(tail) })
-    and (every tail, standing in basis.fleet { standings.is_true(week, tail, standing) })
-    and plan.is_true_escalation(week, basis.escalation)
+spec fn is_plan_of(records: Records, basis: Plan) -> Bool {
+  (every tail: Tail { basis.fleet.has(tail) == records.is_in_fleet(tail) })
+    and (every tail, standing in basis.fleet { standings.is_true(records, tail, standing) })
+    and plan.is_true_escalation(records, basis.escalation)
 }
 
-proof fn credit_is_earned(week: Records, basis: Plan, interval: Interval, tail: Tail) {
-  require is_plan_of(week, basis)
-  claim is_done(basis, interval, tail) == earns_credit(week, basis.escalation, interval.first, tail)
+proof fn credit_is_earned(records: Records, basis: Plan, interval: Interval, tail: Tail) {
+  require is_plan_of(records, basis)
+  claim is_done(basis, interval, tail)
+    == earns_credit(records, basis.escalation, interval.first, tail)
 }
 
 // Until it's inspected in the interval, a highest-time aircraft also has the most hours today.
-proof fn highest_time_is_sampled(week: Records, basis: Plan, interval: Interval, tail: Tail) {
-  require is_plan_of(week, basis), standings.is_highest_time(week, interval.first, tail)
+proof fn highest_time_is_sampled(records: Records, basis: Plan, interval: Interval, tail: Tail) {
+  require is_plan_of(records, basis), standings.is_highest_time(records, interval.first, tail)
   claim is_done(basis, interval, tail) or basis.sample.has(tail)
 
   prove every each, standing in basis.fleet {
-    standing.hours_since.units <= standings.hours_since_before(week, interval.first, each)
+    standing.hours_since.units <= standings.hours_since_before(records, interval.first, each)
       and (was_inspected(basis, interval, each)
-        or standing.hours_since.units == standings.hours_since_before(week, interval.first, each))
+        or standing.hours_since.units
+          == standings.hours_since_before(records, interval.first, each))
   } by {
-    standings.compares_counts(week, interval.first, each, standing)
+    standings.compares_counts(records, interval.first, each, standing)
   }
 }
 
-proof fn late_is_awaited(week: Records, basis: Plan, first: Date, tail: Tail) {
-  require is_plan_of(week, basis)
-  claim if is_late(week, first, tail) {
+proof fn late_is_awaited(records: Records, basis: Plan, first: Date, tail: Tail) {
+  require is_plan_of(records, basis)
+  claim if is_late(records, first, tail) {
     basis.escalation is :open(_, awaiting) and awaiting.has(tail)
   }
 }
 
 proof fn arrears_are_old(
-  week: Records,
+  records: Records,
   joined_in_escalation: Set<Tail>,
   first: Date,
   tail: Tail,
   since: Date,
 ) {
-  require arrears.is_owed_since(week, joined_in_escalation, tail, since)
-  claim if since < first { can_be_overdue(week, first, tail) }
+  require arrears.is_owed_since(records, joined_in_escalation, tail, since)
+  claim if since < first { can_be_overdue(records, first, tail) }
 }

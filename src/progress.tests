@@ -8,9 +8,9 @@ fn progress_of(
   away: Str = "",
 ) -> Progress {
   fleet: [Text] = ["N4,,", "N3,,", "N2,,", "N1,,", n9]
-  week = records_of(fleet, ["N1,400", "N2,300", "N3,200", "N4,100"], results)
-  interval = Interval.holding(week.date, day("2026-11-01"), 91) else panic("it's in range")
-  Progress.make(week, percent, interval, tails_of(away))
+  records = records_of(fleet, ["N1,400", "N2,300", "N3,200", "N4,100"], results)
+  interval = Interval.holding(records.date, day("2026-11-01"), 91) else panic("it's in range")
+  Progress.make(records, percent, interval, tails_of(away))
 }
 
 // Gives the aircraft done, and then those to inspect, with a star for the most hours.

@@ -1,4 +1,4 @@
-// Reads the week's three CSV files, and refuses them if they're damaged or contradict each other.
+// Reads the three CSV files, and refuses them if they're damaged or contradict each other.
 import csv
 import time { Date }
 

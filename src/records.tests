@@ -11,21 +11,21 @@ fn n1_with_results(results: Str) -> Files {
 }
 
 test "a spreadsheet's export is read, whatever its case, spaces and extra columns" {
-  week = Files {
+  records = Files {
     fleet: "\u{feff}Type, Tail\r\nA320, n1 \r\nA321,G-ABCD\r\n",
     hours: "hours,tail\n100.25,N1\n\n0,g-abcd\n",
     results: "tail,date,hours,result,remarks\nn1,2027-01-07,100.25,finding,\"crack, frame 40\"\n",
   }.read()
 
-  expect week.fleet().keys() == ["N1", "G-ABCD"]
-  expect week.hours == Map.of_pairs([("N1", 100.25), ("G-ABCD", 0)])
-  expect week.inspections
+  expect records.fleet().keys() == ["N1", "G-ABCD"]
+  expect records.hours == Map.of_pairs([("N1", 100.25), ("G-ABCD", 0)])
+  expect records.inspections
     == [Inspection { tail: "N1", date: day("2027-01-07"), hours: 100.25, result: :finding }]
 }
 
 test "an aircraft that has left keeps its results, and needs no hours" {
-  week = records_of(["N1,,", "N2,,2027-01-07"], ["N1,100"], ["N2,2026-05-01,900,finding"])
-  expect week.fleet().keys() == ["N1"] and week.inspections.size == 1
+  records = records_of(["N1,,", "N2,,2027-01-07"], ["N1,100"], ["N2,2026-05-01,900,finding"])
+  expect records.fleet().keys() == ["N1"] and records.inspections.size == 1
 }
 
 test "a fleet list that can't be right is refused" {
@@ -278,12 +278,12 @@ test "whatever an extra column holds, no row is lost or changed" (
     :results => files.results = with_column(plain_results, at, cells)
   }
 
-  week = files.read() catch _ {
+  records = files.read() catch _ {
     expect remarks.any(remark => remark.is_stray)
     return
   }
 
-  expect week == expected
+  expect records == expected
 }
 
 // Dates as an export or a person may write them. Which ones are accepted is for the reader to say.
@@ -338,8 +338,8 @@ test "however results are written, an extra column never hides one" (
   var remarks: List<Text> = ["remarks", ""] + kept.map(row => row.remark.cell)
   if has_ditto_marks { (remarks[1], remarks[remarks.size - 1]) = (`"`, `"`) }
   results = with_column(lines, at, remarks)
-  week = n1_with_results(results).read() catch _ { return }
-  expect week.inspections.size == kept.size + 1
+  records = n1_with_results(results).read() catch _ { return }
+  expect records.inspections.size == kept.size + 1
 }
 
 test "a remark's line with a row's commas is refused just if it has a date or a result" {
@@ -372,12 +372,12 @@ test "whatever becomes of the line breaks, no result is lost" (date: DateForm, b
     results.add("{line_break.text}{before}N1,{date.cell},5,finding{after}")
   }
 
-  week = n1_with_results(results).read() catch _ {
+  records = n1_with_results(results).read() catch _ {
     expect breaks.any(line_break => line_break != :kept)
     return
   }
 
-  expect week.inspections.size == breaks.size
+  expect records.inspections.size == breaks.size
 }
 
 test "an extra heading is refused just if it's a date, and only in the results" {
@@ -482,13 +482,13 @@ test "an optional column is read or refused, whatever has got into its heading" 
   heading = each("joined", "left", "Joined ", " LEFT")
   (hours, results) = ("tail,hours\nN1,9\nN2,9", "tail,date,hours,result")
   written = intruded(heading, intrusions)
-  week = Files { fleet: fleet_with(written), hours, results }.read() catch e {
+  records = Files { fleet: fleet_with(written), hours, results }.read() catch e {
     expect written.trim() != heading.trim()
     expect e.message.contains("the column {heading.trim().lower_ascii()} ")
     return
   }
 
-  expect week == Files { fleet: fleet_with(heading), hours, results }.read()
+  expect records == Files { fleet: fleet_with(heading), hours, results }.read()
 }
 
 test "any other extra heading is ignored, whatever has got into it" (intrusions: Intrusions) {

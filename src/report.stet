@@ -1,41 +1,41 @@
 // Words a plan for the engineers who read it.
 import unicode
-import ./plan { Plan }
+import ./plan { Plan, most_hours, required_size }
 import ./progress { Progress, Tally, Visit }
 import ./records { Tail }
 import ./sampler { Finding, Standing }
 
-pub fn text(week: Plan) -> Text {
+pub fn text(plan: Plan) -> Text {
   claim result.ends_with(
-    "\n{end_of_summary(week)}\nInspect {week.sample.size} aircraft:\n{schedule(week)}"
+    "\n{end_of_summary(plan)}\nInspect {plan.sample.size} aircraft:\n{schedule(plan)}"
   )
 
   lines: List<Text> = [
-    "Inspection plan for the interval starting {week.date}",
+    "Inspection plan for the interval starting {plan.date}",
     "",
-    "Fleet: {week.fleet.size} aircraft",
-    "Required sample: {required_sample(week)}",
-    "Escalation: {escalation_status(week)}",
-    end_of_summary(week),
-    "Inspect {week.sample.size} aircraft:",
-    schedule(week),
+    "Fleet: {plan.fleet.size} aircraft",
+    "Required sample: {required_sample(plan)}",
+    "Escalation: {escalation_status(plan)}",
+    end_of_summary(plan),
+    "Inspect {plan.sample.size} aircraft:",
+    schedule(plan),
   ]
 
   lines.join("\n")
 }
 
-fn required_sample(week: Plan) -> Text {
-  size = plan.required_size(week.percent, week.fleet.size)
-  share = "{week.percent.text().without_trailing_zeros()}% of the fleet, rounded up"
-  if week.escalation is :open(_, _) {
-    "{week.fleet.size} (the whole fleet; normally {size}, which is {share})"
+fn required_sample(plan: Plan) -> Text {
+  size = required_size(plan.percent, plan.fleet.size)
+  share = "{plan.percent.text().without_trailing_zeros()}% of the fleet, rounded up"
+  if plan.escalation is :open(_, _) {
+    "{plan.fleet.size} (the whole fleet; normally {size}, which is {share})"
   } else {
     "{size} ({share})"
   }
 }
 
-fn escalation_status(week: Plan) -> Text {
-  match week.escalation {
+fn escalation_status(plan: Plan) -> Text {
+  match plan.escalation {
     :no_findings => "none open (no findings on record)"
     :open(finding, awaiting) =>
       "OPEN ({describe(finding)}; {awaiting.size} aircraft not yet inspected clean)"
@@ -48,81 +48,81 @@ fn describe(finding: Finding) -> Text {
 }
 
 // The line of aircraft that are away, if there are any, and then a blank line.
-fn end_of_summary(week: Plan) -> Text {
-  claim if week.away.is_empty() {
+fn end_of_summary(plan: Plan) -> Text {
+  claim if plan.away.is_empty() {
     result == ""
   } else {
-    result == "Away: {away_tails(week).join(", ")}\n"
+    result == "Away: {away_tails(plan).join(", ")}\n"
   }
 
-  if week.away.is_empty() { "" } else { "Away: {away_tails(week).join(", ")}\n" }
+  if plan.away.is_empty() { "" } else { "Away: {away_tails(plan).join(", ")}\n" }
 }
 
-fn away_tails(week: Plan) -> List<Tail> {
+fn away_tails(plan: Plan) -> List<Tail> {
   claim result.is_sorted() and result.all_distinct(tail => tail)
-  claim every tail: Tail { result.has(tail) == week.away.has(tail) }
+  claim every tail: Tail { result.has(tail) == plan.away.has(tail) }
 
-  week.away.keys().sorted()
+  plan.away.keys().sorted()
 }
 
-fn schedule(week: Plan) -> Text {
-  claim result == unicode.format_table(schedule_rows(week), [:left, :right])
+fn schedule(plan: Plan) -> Text {
+  claim result == unicode.format_table(schedule_rows(plan), [:left, :right])
 
-  unicode.format_table(schedule_rows(week), [:left, :right])
+  unicode.format_table(schedule_rows(plan), [:left, :right])
 }
 
 // Below its heading, the table is the sample, in order.
-fn schedule_rows(week: Plan) -> List<List<Text>> {
-  claim result.size == week.sample.size + 1
-  claim every at, tail in week.sample { is_row_of(week, tail, result[at + 1]) }
+fn schedule_rows(plan: Plan) -> List<List<Text>> {
+  claim result.size == plan.sample.size + 1
+  claim every at, tail in plan.sample { is_row_of(plan, tail, result[at + 1]) }
 
   // No aircraft is printed twice.
   claim result[1..].all_distinct(row => row.first())
 
-  most = plan.most_hours(week.fleet) else panic("a fleet is never empty")
+  most = most_hours(plan.fleet) else panic("a fleet is never empty")
   var rows: List<List<Text>> = [["Tail", "Hours since", "Last inspected", "Why"]]
-  for at, tail in week.sample {
+  for at, tail in plan.sample {
     invariant rows.size == at + 1
-      and every i in 0..at { is_row_of(week, week.sample[i], rows[i + 1]) }
+      and every i in 0..at { is_row_of(plan, plan.sample[i], rows[i + 1]) }
 
-    standing = standing_of(week, tail)
-    why = reason(week, tail, has_most: standing.hours_since == most)
+    standing = standing_of(plan, tail)
+    why = reason(plan, tail, has_most: standing.hours_since == most)
     rows.push([tail, "{standing.hours_since}", last_inspected(standing), why])
   }
 
   rows
 }
 
-fn standing_of(week: Plan, tail: Tail) -> Standing {
-  week.fleet.get(tail) else panic("a sample has only aircraft in the fleet")
+fn standing_of(plan: Plan, tail: Tail) -> Standing {
+  plan.fleet.get(tail) else panic("a sample has only aircraft in the fleet")
 }
 
 fn last_inspected(standing: Standing) -> Text {
   if standing.last_inspected is some(date) { "{date}" } else { "never" }
 }
 
-spec fn is_row_of(week: Plan, tail: Tail, row: [Text]) -> Bool {
-  standing = week.fleet.get(tail) else return false
-  has_most = every _, other in week.fleet { other.hours_since <= standing.hours_since }
+spec fn is_row_of(plan: Plan, tail: Tail, row: [Text]) -> Bool {
+  standing = plan.fleet.get(tail) else return false
+  has_most = every _, other in plan.fleet { other.hours_since <= standing.hours_since }
   row.size == 4
     and row[0] == tail
     and row[1] == "{standing.hours_since}"
     and (if standing.last_inspected is some(date) { row[2] == "{date}" } else { row[2] == "never" })
-    and is_true_reason(week, tail, has_most, row[3])
+    and is_true_reason(plan, tail, has_most, row[3])
 }
 
 // A reason mentions the most hours, an escalation or a wait for this aircraft just if that's so.
-spec fn is_true_reason(week: Plan, tail: Tail, has_most: Bool, why: Text) -> Bool {
-  is_awaited = week.escalation is :open(_, awaiting) and awaiting.has(tail)
+spec fn is_true_reason(plan: Plan, tail: Tail, has_most: Bool, why: Text) -> Bool {
+  is_awaited = plan.escalation is :open(_, awaiting) and awaiting.has(tail)
   (why.starts_with("most hours") or why.ends_with("most hours")) == has_most
-    and why.starts_with("escalation") == (week.escalation is :open(_, _))
+    and why.starts_with("escalation") == (plan.escalation is :open(_, _))
     and why.starts_with("escalation: not yet inspected clean") == is_awaited
 }
 
-fn reason(week: Plan, tail: Tail, has_most: Bool) -> Text {
-  claim is_true_reason(week, tail, has_most, result)
+fn reason(plan: Plan, tail: Tail, has_most: Bool) -> Text {
+  claim is_true_reason(plan, tail, has_most, result)
 
-  :open(_, awaiting) = week.escalation else {
+  :open(_, awaiting) = plan.escalation else {
     return if has_most {
       "most hours since inspection"
     } else {
@@ -141,15 +141,15 @@ pub fn interval_text(made: Progress) -> Text {
     "\n{end_of_summary(made.basis)}\n{done_section(made)}\n{visits_section(made)}"
   )
 
-  (week, interval) = (made.basis, made.interval)
+  (plan, interval) = (made.basis, made.interval)
   lines: List<Text> = [
-    "Inspection plan on {week.date} for the interval {interval.first} to {interval.last}",
+    "Inspection plan on {plan.date} for the interval {interval.first} to {interval.last}",
     "",
-    "Fleet: {week.fleet.size} aircraft",
-    "Required sample: {required_sample(week)}",
-    "Escalation: {escalation_status(week)}",
+    "Fleet: {plan.fleet.size} aircraft",
+    "Required sample: {required_sample(plan)}",
+    "Escalation: {escalation_status(plan)}",
     "Previous interval: {previous_status(made.previous)}",
-    end_of_summary(week),
+    end_of_summary(plan),
     done_section(made),
     visits_section(made),
   ]
@@ -200,24 +200,24 @@ fn visit_rows(made: Progress) -> List<List<Text>> {
   rows
 }
 
-spec fn shows_visit(week: Plan, visit: Visit, row: [Text]) -> Bool {
+spec fn shows_visit(plan: Plan, visit: Visit, row: [Text]) -> Bool {
   row.size == 5
     and row[0] == visit.tail
-    and week.fleet.get(visit.tail) is some(standing)
+    and plan.fleet.get(visit.tail) is some(standing)
     and row[1] == "{standing.hours_since}"
     and (if standing.last_inspected is some(date) { row[2] == "{date}" } else { row[2] == "never" })
-    and if visit.due < week.date {
+    and if visit.due < plan.date {
       row[3] == "{visit.due} OVERDUE"
     } else {
       row[3] == "{visit.due}"
     }
 }
 
-fn visit_row(week: Plan, visit: Visit) -> List<Text> {
-  claim shows_visit(week, visit, result)
+fn visit_row(plan: Plan, visit: Visit) -> List<Text> {
+  claim shows_visit(plan, visit, result)
 
-  standing = standing_of(week, visit.tail)
-  due: Text = if visit.due < week.date { "{visit.due} OVERDUE" } else { "{visit.due}" }
-  why = reason(week, visit.tail, visit.has_most)
+  standing = standing_of(plan, visit.tail)
+  due: Text = if visit.due < plan.date { "{visit.due} OVERDUE" } else { "{visit.due}" }
+  why = reason(plan, visit.tail, visit.has_most)
   [visit.tail, "{standing.hours_since}", last_inspected(standing), due, why]
 }

@@ -42,6 +42,6 @@ pub port Sampling {
     guarded claim result.all(tail => fleet.has(tail))
 }
 
-pub fn Sampler.of(week: Records) -> Sampler {
-  Sampler.load(week.aircraft.values(), week.hours, week.inspections)
+pub fn Sampler.of(records: Records) -> Sampler {
+  Sampler.load(records.aircraft.values(), records.hours, records.inspections)
 }

@@ -19,8 +19,8 @@ test "hours count from the latest inspection, whatever the order of the rows" {
 }
 
 fn sample_of(hours: [Text], size: Size, results: [Text] = []) -> List<Text> {
-  week = records_of(["N4,,", "N3,,", "N2,,", "N1,,", "N9,,2026-01-01"], hours, results)
-  Sampler.of(week).sample(week.fleet(), size)
+  records = records_of(["N4,,", "N3,,", "N2,,", "N1,,", "N9,,2026-01-01"], hours, results)
+  Sampler.of(records).sample(records.fleet(), size)
 }
 
 test "the sample goes by hours since inspection, and not by total hours" {
@@ -42,18 +42,18 @@ test "an aircraft that has left is never sampled" {
 
 test "the guard stops a sample with an aircraft that isn't in the fleet" {
   sim.allow_panics(1)
-  week = records_of(["N1,,"], ["N1,5"], [])
-  expect tasks.isolated(() => Sampler.of(week).sample(Set.of<Tail>(["N1"]), 1)) == ["N1"]
+  records = records_of(["N1,,"], ["N1,5"], [])
+  expect tasks.isolated(() => Sampler.of(records).sample(Set.of<Tail>(["N1"]), 1)) == ["N1"]
   expect tasks.isolated(
-    () => Sampler.of(week).sample(Set.of<Tail>(["N2"]), 1)
+    () => Sampler.of(records).sample(Set.of<Tail>(["N2"]), 1)
   ) fails tasks.StopReport { .. }
 }
 
 // The real Rust can't repeat a tail number, so this stands in for a bug in it.
 fn guarded_sample(answer: List<Tail>) -> List<Tail> {
-  week = records_of(["N1,,", "N2,,"], ["N1,5", "N2,3"], [])
+  records = records_of(["N1,,", "N2,,"], ["N1,5", "N2,3"], [])
   Sampling.sample.answer_next(answer)
-  tasks.isolated(() => Sampler.of(week).sample(week.fleet(), 2))
+  tasks.isolated(() => Sampler.of(records).sample(records.fleet(), 2))
 }
 
 test "the guard stops a sample that has a tail number twice" {
@@ -73,8 +73,8 @@ test "a finding puts the whole fleet in the sample, even an aircraft that's sinc
 fn escalation_after(results: [Text], others: [Text] = ["N2,,"]) -> Text {
   fleet = ["N1,,"] + others
   hours = fleet.map(row => "{row.cut(',').0},100")
-  week = records_of(fleet, hours, ["N1,2026-03-01,50,finding"] + results)
-  match Sampler.of(week).escalation() {
+  records = records_of(fleet, hours, ["N1,2026-03-01,50,finding"] + results)
+  match Sampler.of(records).escalation() {
     :no_findings => "no findings"
     :open(finding, awaiting) => "{finding.date}: awaiting {awaiting.keys().join(" ")}"
     :closed(finding, cleared_on) => "{finding.date}: cleared on {cleared_on}"
@@ -122,8 +122,8 @@ test "an aircraft that leaves is no longer waited for" {
 }
 
 test "a finding outlasts its aircraft, even if the fleet is empty for a while" {
-  week = records_of(["N1,,2026-03-02", "N2,2026-04-01,"], ["N2,5"], ["N1,2026-03-01,50,finding"])
-  expect Sampler.of(week).escalation()
+  records = records_of(["N1,,2026-03-02", "N2,2026-04-01,"], ["N2,5"], ["N1,2026-03-01,50,finding"])
+  expect Sampler.of(records).escalation()
     == :open(Finding { date: day("2026-03-01"), tails: ["N1"] }, Set.of(["N2"]))
 }
 
@@ -131,8 +131,8 @@ test "a finding outlasts its aircraft, even if the fleet is empty for a while" {
 fn joins_in_escalation(joined: Str, results: [Text], others: [Text] = []) -> Bool {
   fleet = ["N1,,", "N2,{joined},"] + others
   hours = fleet.map(row => "{row.cut(',').0},100")
-  week = records_of(fleet, hours, ["N1,2026-03-01,50,finding"] + results)
-  Sampler.of(week).joined_in_escalation().has("N2")
+  records = records_of(fleet, hours, ["N1,2026-03-01,50,finding"] + results)
+  Sampler.of(records).joined_in_escalation().has("N2")
 }
 
 test "an aircraft joins in an escalation if one is open at the end of that day" {

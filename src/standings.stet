@@ -5,45 +5,45 @@ import ./sampler { Standing }
 
 // In hundredths of an hour. An aircraft's hours never go down, so it had the most at its last
 // inspection. This doesn't look at dates, unlike the Rust and the check below.
-pub spec fn hours_since(week: Records, tail: Tail) -> Int {
-  inspected_at = week.inspections.filter(done => done.tail == tail).map(done => done.hours.units)
-  (week.hours.get(tail) else 0).units - (inspected_at.max() else 0)
+pub spec fn hours_since(records: Records, tail: Tail) -> Int {
+  inspected_at = records.inspections.filter(done => done.tail == tail).map(done => done.hours.units)
+  (records.hours.get(tail) else 0).units - (inspected_at.max() else 0)
 }
 
 // The standing counts from one of the aircraft's results, and none has a later date or more hours.
-pub spec fn is_true(week: Records, tail: Tail, standing: Standing) -> Bool {
+pub spec fn is_true(records: Records, tail: Tail, standing: Standing) -> Bool {
   has_source = if standing.last_inspected is none {
-    week.hours.get(tail) == standing.hours_since
+    records.hours.get(tail) == standing.hours_since
   } else {
-    any done in week.inspections { done.tail == tail and counts_from(week, standing, done) }
+    any done in records.inspections { done.tail == tail and counts_from(records, standing, done) }
   }
 
-  has_source and every done in week.inspections {
-    if done.tail == tail { is_no_later(week, done, standing) }
+  has_source and every done in records.inspections {
+    if done.tail == tail { is_no_later(records, done, standing) }
   }
 }
 
-spec fn counts_from(week: Records, standing: Standing, done: Inspection) -> Bool {
+spec fn counts_from(records: Records, standing: Standing, done: Inspection) -> Bool {
   standing.last_inspected == done.date
-    and week.hours.get(done.tail) is some(flown)
+    and records.hours.get(done.tail) is some(flown)
     and standing.hours_since.units == flown.units - done.hours.units
 }
 
-spec fn is_no_later(week: Records, done: Inspection, standing: Standing) -> Bool {
+spec fn is_no_later(records: Records, done: Inspection, standing: Standing) -> Bool {
   standing.last_inspected is some(last)
     and done.date <= last
-    and week.hours.get(done.tail) is some(flown)
+    and records.hours.get(done.tail) is some(flown)
     and standing.hours_since.units <= flown.units - done.hours.units
 }
 
-pub fn are_confirmed(week: Records, fleet: Map<Tail, Standing>) -> Bool {
-  claim result == every tail, standing in fleet { is_true(week, tail, standing) }
+pub fn are_confirmed(records: Records, fleet: Map<Tail, Standing>) -> Bool {
+  claim result == every tail, standing in fleet { is_true(records, tail, standing) }
 
   var matched = Set<Tail>()
-  for at, done in week.inspections {
+  for at, done in records.inspections {
     invariant every tail, standing in fleet {
-      matched.has(tail) == any seen in week.inspections[..at] {
-        seen.tail == tail and counts_from(week, standing, seen)
+      matched.has(tail) == any seen in records.inspections[..at] {
+        seen.tail == tail and counts_from(records, standing, seen)
       }
     }
 
@@ -54,7 +54,7 @@ pub fn are_confirmed(week: Records, fleet: Map<Tail, Standing>) -> Bool {
     // An earlier date can't have more hours, so there's no need to look them up.
     if done.date < last { continue }
 
-    flown = week.hours.get(done.tail) else return false
+    flown = records.hours.get(done.tail) else return false
     since = flown - done.hours
     if since < standing.hours_since { return false }
     if since == standing.hours_since { matched.add(done.tail) }
@@ -62,29 +62,29 @@ pub fn are_confirmed(week: Records, fleet: Map<Tail, Standing>) -> Bool {
 
   fleet.all((tail, standing) => {
     if standing.last_inspected is none {
-      week.hours.get(tail) == standing.hours_since
+      records.hours.get(tail) == standing.hours_since
     } else {
       matched.has(tail)
     }
   })
 }
 
-pub proof fn counts_hours_since(week: Records, tail: Tail, standing: Standing) {
-  require is_true(week, tail, standing)
-  claim standing.hours_since.units == hours_since(week, tail)
+pub proof fn counts_hours_since(records: Records, tail: Tail, standing: Standing) {
+  require is_true(records, tail, standing)
+  claim standing.hours_since.units == hours_since(records, tail)
 }
 
 // No aircraft in the fleet has more hours now since its last inspection before `first`.
-pub spec fn is_highest_time(week: Records, first: Date, tail: Tail) -> Bool {
-  week.is_in_fleet(tail) and every other: Tail {
-    if week.is_in_fleet(other) {
-      hours_since_before(week, first, other) <= hours_since_before(week, first, tail)
+pub spec fn is_highest_time(records: Records, first: Date, tail: Tail) -> Bool {
+  records.is_in_fleet(tail) and every other: Tail {
+    if records.is_in_fleet(other) {
+      hours_since_before(records, first, other) <= hours_since_before(records, first, tail)
     }
   }
 }
 
-pub spec fn hours_since_before(week: Records, first: Date, tail: Tail) -> Int {
-  (week.hours.get(tail) else 0).units - most_hours_before(week.inspections, first, tail)
+pub spec fn hours_since_before(records: Records, first: Date, tail: Tail) -> Int {
+  (records.hours.get(tail) else 0).units - most_hours_before(records.inspections, first, tail)
 }
 
 spec fn most_hours_before(results: [Inspection], first: Date, tail: Tail) -> Int {
@@ -102,25 +102,25 @@ spec fn most_hours_before(results: [Inspection], first: Date, tail: Tail) -> Int
 }
 
 // Until an aircraft is inspected in the interval, both counts of its hours are the same.
-pub proof fn compares_counts(week: Records, first: Date, tail: Tail, standing: Standing) {
-  require is_true(week, tail, standing)
-  claim standing.hours_since.units <= hours_since_before(week, first, tail)
+pub proof fn compares_counts(records: Records, first: Date, tail: Tail, standing: Standing) {
+  require is_true(records, tail, standing)
+  claim standing.hours_since.units <= hours_since_before(records, first, tail)
   claim (standing.last_inspected is some(last) and first <= last)
-    or standing.hours_since.units == hours_since_before(week, first, tail)
+    or standing.hours_since.units == hours_since_before(records, first, tail)
 }
 
-pub fn highest_time(week: Records, first: Date) -> Set<Tail> {
-  claim every tail: Tail { result.has(tail) == is_highest_time(week, first, tail) }
+pub fn highest_time(records: Records, first: Date) -> Set<Tail> {
+  claim every tail: Tail { result.has(tail) == is_highest_time(records, first, tail) }
 
-  inspected_at = hours_inspected_before(week, first)
+  inspected_at = hours_inspected_before(records, first)
   var flown = Map<Tail, Int>()
-  for tail in week.fleet() {
-    total = week.hours.get(tail) else panic("every aircraft in the fleet has hours")
+  for tail in records.fleet() {
+    total = records.hours.get(tail) else panic("every aircraft in the fleet has hours")
     flown[tail] = total.units - (inspected_at.get(tail) else 0).units
   }
 
-  prove every tail: Tail { flown.has(tail) == week.is_in_fleet(tail) }
-  prove every tail, hours in flown { hours == hours_since_before(week, first, tail) }
+  prove every tail: Tail { flown.has(tail) == records.is_in_fleet(tail) }
+  prove every tail, hours in flown { hours == hours_since_before(records, first, tail) }
   tied_for_most(flown)
 }
 
@@ -140,16 +140,16 @@ fn tied_for_most(flown: Map<Tail, Int>) -> Set<Tail> {
 }
 
 // Each aircraft's hours at its last inspection before `first`, which are the most of any of those.
-fn hours_inspected_before(week: Records, first: Date) -> Map<Tail, Hours> {
+fn hours_inspected_before(records: Records, first: Date) -> Map<Tail, Hours> {
   claim every tail: Tail {
-    (result.get(tail) else 0).units == most_hours_before(week.inspections, first, tail)
+    (result.get(tail) else 0).units == most_hours_before(records.inspections, first, tail)
   }
 
   var inspected_at = Map<Tail, Hours>()
-  for at, done in week.inspections {
+  for at, done in records.inspections {
     invariant every tail: Tail {
       (inspected_at.get(tail) else 0).units
-        == most_hours_before(week.inspections[..at], first, tail)
+        == most_hours_before(records.inspections[..at], first, tail)
     }
 
     if done.date >= first { continue }
