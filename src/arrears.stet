@@ -29,12 +29,12 @@ pub fn owed_since(
     owed[tail] = if records.aircraft.get(tail)?.joined is some(joined)
         and unanswered.found_on < joined {
       if joined_in_escalation.has(tail) {
-        max(joined, unanswered.counts_from)
+        max(joined, unanswered.effective_on)
       } else {
-        (first_from(notices, joined) else fail WrongAnswer.wrong_joining).counts_from
+        (first_from(notices, joined) else fail WrongAnswer.wrong_joining).effective_on
       }
     } else {
-      unanswered.counts_from
+      unanswered.effective_on
     }
   }
 
@@ -82,11 +82,11 @@ spec fn not_before_joining(records: Records, tail: Tail, day: Date) -> Date {
 }
 
 // A finding's own day, which a clean result has to follow, and the first day that it can count.
-data Notice { found_on: Date, counts_from: Date }
+data Notice { found_on: Date, effective_on: Date }
 
 fn Notice.of(records: Records, found: Inspection) -> Notice {
   joined = records.aircraft.get(found.tail)?.joined else found.date
-  Notice { found_on: found.date, counts_from: max(found.date, joined) }
+  Notice { found_on: found.date, effective_on: max(found.date, joined) }
 }
 
 // A finding can't decide a due date if another is no older, and counts no later. Without those,
@@ -103,8 +103,8 @@ fn deciding_notices(records: Records) -> List<Notice> {
     if found.result == :finding { is_covered(Notice.of(records, found), result) }
   }
 
-  finds = records.inspections.filter(done => done.result == :finding)
-  sorted = finds.map(found => Notice.of(records, found)).sorted_by(notice => notice.counts_from)
+  finds = records.inspections.filter(inspection => inspection.result == :finding)
+  sorted = finds.map(found => Notice.of(records, found)).sorted_by(notice => notice.effective_on)
   var deciding = List<Notice>()
   for at, notice in sorted {
     invariant are_in_order(deciding) and every kept in deciding { sorted[..at].has(kept) }
@@ -121,14 +121,14 @@ spec fn are_in_order(notices: [Notice]) -> Bool {
   every j in 0..notices.size {
     every i in 0..j {
       notices[i].found_on <= notices[j].found_on
-        and notices[i].counts_from <= notices[j].counts_from
+        and notices[i].effective_on <= notices[j].effective_on
     }
   }
 }
 
 spec fn is_covered(notice: Notice, others: [Notice]) -> Bool {
   any other in others {
-    notice.found_on <= other.found_on and other.counts_from <= notice.counts_from
+    notice.found_on <= other.found_on and other.effective_on <= notice.effective_on
   }
 }
 
@@ -141,7 +141,7 @@ fn first_from(notices: [Notice], from: Date?) -> Notice? {
 
   claim every notice in notices {
     (from is some(earliest) and notice.found_on < earliest)
-      or (result is some(first) and first.counts_from <= notice.counts_from)
+      or (result is some(first) and first.effective_on <= notice.effective_on)
   }
 
   earliest = from else return notices.first()

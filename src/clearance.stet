@@ -20,8 +20,10 @@ pub spec fn was_inspected_clean(records: Records, found_on: Date, day: Date) -> 
   (any _, aircraft in records.aircraft { is_member(aircraft, day) })
     and every tail, aircraft in records.aircraft {
       if is_member(aircraft, day) {
-        any done in records.inspections {
-          done.tail == tail and done.result == :clean and found_on < done.date <= day
+        any inspection in records.inspections {
+          inspection.tail == tail
+            and inspection.result == :clean
+            and found_on < inspection.date <= day
         }
       }
     }
@@ -38,8 +40,10 @@ pub spec fn were_reinspected(records: Records, day: Date) -> Bool {
   every found in records.inspections {
     if found.result == :finding {
       (records.aircraft.get(found.tail)?.left is some(left) and left <= day)
-        or any done in records.inspections {
-          done.tail == found.tail and done.result == :clean and found.date < done.date <= day
+        or any inspection in records.inspections {
+          inspection.tail == found.tail
+            and inspection.result == :clean
+            and found.date < inspection.date <= day
         }
     }
   }
@@ -50,10 +54,12 @@ pub fn is_confirmed(records: Records, escalation: Escalation) -> Bool {
   claim if result { every_finding_is_cleared(records) }
 
   match escalation {
-    :no_findings => records.inspections.all(done => done.result == :clean)
+    :no_findings => records.inspections.all(inspection => inspection.result == :clean)
     :open(_, _) => false
     :closed(finding, day) => day <= records.date
-      and records.inspections.all(done => done.result == :clean or done.date <= finding.date)
+      and records.inspections.all(
+        inspection => inspection.result == :clean or inspection.date <= finding.date
+      )
       and is_fleet_clean(records, finding.date, day)
       and confirms_reinspections(records, day)
   }
@@ -63,14 +69,16 @@ fn is_fleet_clean(records: Records, found_on: Date, day: Date) -> Bool {
   claim result == was_inspected_clean(records, found_on, day)
 
   var clean = Set<Tail>()
-  for at, done in records.inspections {
+  for at, inspection in records.inspections {
     invariant every tail: Tail {
       clean.has(tail) == any seen in records.inspections[..at] {
         seen.tail == tail and seen.result == :clean and found_on < seen.date <= day
       }
     }
 
-    if done.result == :clean and found_on < done.date <= day { clean.add(done.tail) }
+    if inspection.result == :clean and found_on < inspection.date <= day {
+      clean.add(inspection.tail)
+    }
   }
 
   records.aircraft.any((_, aircraft) => was_in_fleet(aircraft, day))
@@ -92,14 +100,14 @@ fn confirms_reinspections(records: Records, day: Date) -> Bool {
 pub fn last_clean_dates(records: Records, day: Date) -> Map<Tail, Date> {
   claim every tail: Tail {
     every since: Date {
-      (result.get(tail) is some(last) and since < last) == any done in records.inspections {
-        done.tail == tail and done.result == :clean and since < done.date <= day
+      (result.get(tail) is some(last) and since < last) == any inspection in records.inspections {
+        inspection.tail == tail and inspection.result == :clean and since < inspection.date <= day
       }
     }
   }
 
   var last_clean = Map<Tail, Date>()
-  for at, done in records.inspections {
+  for at, inspection in records.inspections {
     invariant every tail: Tail {
       every since: Date {
         (last_clean.get(tail) is some(last) and since < last)
@@ -109,9 +117,9 @@ pub fn last_clean_dates(records: Records, day: Date) -> Map<Tail, Date> {
       }
     }
 
-    if done.result == :finding or done.date > day { continue }
-    if last_clean.get(done.tail) is some(last) and done.date <= last { continue }
-    last_clean[done.tail] = done.date
+    if inspection.result == :finding or inspection.date > day { continue }
+    if last_clean.get(inspection.tail) is some(last) and inspection.date <= last { continue }
+    last_clean[inspection.tail] = inspection.date
   }
 
   last_clean

@@ -6,8 +6,8 @@ import ./sampler { Finding }
 
 // No finding is later, and it names each aircraft that had one that day, once, and no other.
 pub spec fn is_latest(records: Records, finding: Finding) -> Bool {
-  is_newest = every done in records.inspections {
-    if done.result == :finding { done.date <= finding.date }
+  is_newest = every inspection in records.inspections {
+    if inspection.result == :finding { inspection.date <= finding.date }
   }
 
   names_all = every tail: Tail {
@@ -18,8 +18,8 @@ pub spec fn is_latest(records: Records, finding: Finding) -> Bool {
 }
 
 spec fn had_finding(results: [Inspection], tail: Tail, day: Date) -> Bool {
-  any done in results {
-    done.tail == tail and done.result == :finding and done.date == day
+  any inspection in results {
+    inspection.tail == tail and inspection.result == :finding and inspection.date == day
   }
 }
 
@@ -33,8 +33,8 @@ pub spec fn awaits(records: Records, found_on: Date, awaiting: Set<Tail>) -> Boo
 }
 
 pub spec fn is_clean_since(results: [Inspection], tail: Tail, found_on: Date) -> Bool {
-  any done in results {
-    done.tail == tail and done.result == :clean and found_on < done.date
+  any inspection in results {
+    inspection.tail == tail and inspection.result == :clean and found_on < inspection.date
   }
 }
 
@@ -42,14 +42,14 @@ pub fn confirms_finding(records: Records, finding: Finding) -> Bool {
   claim result == is_latest(records, finding)
 
   var found = Set<Tail>()
-  for at, done in records.inspections {
+  for at, inspection in records.inspections {
     invariant every tail: Tail {
       found.has(tail) == had_finding(records.inspections[..at], tail, finding.date)
     }
 
-    if done.result == :clean { continue }
-    if done.date > finding.date { return false }
-    if done.date == finding.date { found.add(done.tail) }
+    if inspection.result == :clean { continue }
+    if inspection.date > finding.date { return false }
+    if inspection.date == finding.date { found.add(inspection.tail) }
   }
 
   named = Set.of(finding.tails)
@@ -60,14 +60,16 @@ pub fn confirms_awaiting(records: Records, found_on: Date, awaiting: Set<Tail>) 
   claim result == awaits(records, found_on, awaiting)
 
   var outstanding = records.fleet()
-  for at, done in records.inspections {
+  for at, inspection in records.inspections {
     invariant every tail: Tail {
       outstanding.has(tail)
         == (records.is_in_fleet(tail)
           and not is_clean_since(records.inspections[..at], tail, found_on))
     }
 
-    if done.result == :clean and done.date > found_on { outstanding.swap_remove(done.tail) }
+    if inspection.result == :clean and inspection.date > found_on {
+      outstanding.swap_remove(inspection.tail)
+    }
   }
 
   awaiting == outstanding and not awaiting.is_empty()

@@ -31,25 +31,31 @@ fn date(on: Int) -> Text {
 fn Airframe.is_member(self, on: Int) -> Bool { @joined <= on < @left }
 
 fn Airframe.has_result(self, from: Int, to: Int) -> Bool {
-  @results.any(done => from <= done.on <= to)
+  @results.any(inspection => from <= inspection.on <= to)
 }
 
 fn Airframe.is_clean(self, found_on: Int, by_day: Int) -> Bool {
-  @results.any(done => done.is_clean and found_on < done.on <= by_day)
+  @results.any(inspection => inspection.is_clean and found_on < inspection.on <= by_day)
 }
 
 fn Airframe.has_own_finding(self, on: Int) -> Bool {
   on < @left
-    and @results.any(done => not done.is_clean and done.on <= on and not @is_clean(done.on, on))
+    and @results.any(
+      inspection => not inspection.is_clean
+        and inspection.on <= on
+        and not @is_clean(inspection.on, on)
+    )
 }
 
 fn Airframe.hours_since(self, before_day: Int = today + 1) -> Int {
-  last = @results.filter(done => done.on < before_day).max_by(done => (done.on, done.hours))
+  last = @results
+    .filter(inspection => inspection.on < before_day)
+    .max_by(inspection => (inspection.on, inspection.hours))
   @flown - (last?.hours else 0)
 }
 
 fn Airframe.last_inspected(self) -> Text {
-  date(@results.map(done => done.on).max() else return "never")
+  date(@results.map(inspection => inspection.on).max() else return "never")
 }
 
 fn Model.fleet(self, on: Int) -> List<Airframe> { @aircraft.filter(each => each.is_member(on)) }
@@ -63,7 +69,11 @@ fn Model.last_day(self, on: Int) -> Int {
 }
 
 fn Model.findings(self) -> List<Int> {
-  @aircraft.flat_map(each => each.results.filter(done => not done.is_clean).map(done => done.on))
+  @aircraft.flat_map(
+    each => each.results
+      .filter(inspection => not inspection.is_clean)
+      .map(inspection => inspection.on)
+  )
 }
 
 // The day of the latest finding, if an escalation was open at the end of this day.
@@ -83,10 +93,10 @@ fn Model.open_finding(self, on: Int) -> Int? {
 fn Model.due(self, awaited: Airframe) -> Int {
   var counts_as_of = List<Int>()
   for each in @aircraft {
-    for done in each.results {
-      if done.is_clean or awaited.is_clean(done.on, today) { continue }
-      if done.on < awaited.joined and @open_finding(awaited.joined) is none { continue }
-      counts_as_of.push(max(max(done.on, awaited.joined), each.joined))
+    for inspection in each.results {
+      if inspection.is_clean or awaited.is_clean(inspection.on, today) { continue }
+      if inspection.on < awaited.joined and @open_finding(awaited.joined) is none { continue }
+      counts_as_of.push(max(max(inspection.on, awaited.joined), each.joined))
     }
   }
 
@@ -158,9 +168,9 @@ fn Model.printed(self) -> List<Text> {
     left: Text = if each.left > today { "" } else { date(each.left) }
     listed.push("{each.tail},{joined},{left}")
     hours.push("{each.tail},{each.flown}")
-    for done in each.results.reversed() {
-      outcome = if done.is_clean { "clean" } else { "finding" }
-      results.push("{each.tail},{date(done.on)},{done.hours},{outcome}")
+    for inspection in each.results.reversed() {
+      outcome = if inspection.is_clean { "clean" } else { "finding" }
+      results.push("{each.tail},{date(inspection.on)},{inspection.hours},{outcome}")
     }
   }
 

@@ -118,8 +118,10 @@ pub fn Plan.make(records: Records, percent: Percent, away: Set<Tail> = Set()) ->
   claim if succeeds {
     result.escalation is :open(_, _) or every found in records.inspections {
       if found.result == :finding and records.is_in_fleet(found.tail) {
-        any done in records.inspections {
-          done.tail == found.tail and done.result == :clean and found.date < done.date
+        any inspection in records.inspections {
+          inspection.tail == found.tail
+            and inspection.result == :clean
+            and found.date < inspection.date
         }
       }
     }
@@ -172,7 +174,7 @@ pub fn Plan.make(records: Records, percent: Percent, away: Set<Tail> = Set()) ->
 // The records bear out each thing that the escalation says.
 pub spec fn is_true_escalation(records: Records, escalation: Escalation) -> Bool {
   match escalation {
-    :no_findings => every done in records.inspections { done.result == :clean }
+    :no_findings => every inspection in records.inspections { inspection.result == :clean }
     :open(finding, awaiting) =>
       findings.is_latest(records, finding) and findings.awaits(records, finding.date, awaiting)
     :closed(finding, day) => findings.is_latest(records, finding)

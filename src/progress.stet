@@ -1,4 +1,4 @@
-// Plans one interval: what's done, what's left, and when that's due. It starts from the checked
+// Plans one interval: what's done, what remains, and when that's due. It starts from the checked
 // Plan, whose ranking gives no credit for what's done, and so has enough aircraft to choose from.
 import time { Date }
 import ./absences
@@ -38,12 +38,12 @@ spec fn Progress.has(self, tail: Tail) -> Bool {
 // It's in the fleet and has a result in this interval. While an escalation is open, that has to be
 // on a later day than every finding, which also means that it's clean.
 spec fn earns_credit(records: Records, escalation: Escalation, first: Date, tail: Tail) -> Bool {
-  records.is_in_fleet(tail) and any done in records.inspections {
-    done.tail == tail
-      and first <= done.date
+  records.is_in_fleet(tail) and any inspection in records.inspections {
+    inspection.tail == tail
+      and first <= inspection.date
       and if escalation is :open(_, _) {
-        done.result == :clean and every found in records.inspections {
-          if found.result == :finding { found.date < done.date }
+        inspection.result == :clean and every found in records.inspections {
+          if found.result == :finding { found.date < inspection.date }
         }
       }
   }
@@ -141,7 +141,7 @@ pub fn Progress.make(
   }
 
   chosen = choose(basis, interval, done, highest)
-  to_inspect = schedule(basis, interval, chosen, highest, owed)
+  to_inspect = visits_by_due_date(basis, interval, chosen, highest, owed)
   prove every tail: Tail {
     done.has(tail) == earns_credit(records, basis.escalation, interval.first, tail)
   } by {
@@ -193,7 +193,7 @@ fn list_done(basis: Plan, interval: Interval) -> List<Tail> {
   basis.fleet.keys().filter(tail => is_done(basis, interval, tail)).sorted()
 }
 
-// The aircraft that are left to inspect, from the most hours since inspection down.
+// The aircraft that remain to inspect, from the most hours since inspection down.
 fn choose(basis: Plan, interval: Interval, done: [Tail], highest: Set<Tail>) -> List<Tail> {
   proved require every tail in basis.ranked { done.has(tail) == is_done(basis, interval, tail) }
   claim result.all_distinct(tail => tail)
@@ -212,18 +212,18 @@ fn choose(basis: Plan, interval: Interval, done: [Tail], highest: Set<Tail>) -> 
   }
 
   size = plan.required_size(basis.percent, basis.fleet.size)
-  left = basis.ranked.filter(tail => not is_done(basis, interval, tail))
-  required = if basis.escalation is :open(_, _) { Set.of(left) } else { highest }
+  remaining = basis.ranked.filter(tail => not is_done(basis, interval, tail))
+  required = if basis.escalation is :open(_, _) { Set.of(remaining) } else { highest }
   proof pigeonhole(basis.ranked.filter(tail => done.has(tail)), tail => tail, done)
   proof pigeonhole(
     basis.ranked.filter(tail => not basis.away.has(tail)),
     tail => tail,
-    left.filter(tail => not basis.away.has(tail)) + done,
+    remaining.filter(tail => not basis.away.has(tail)) + done,
   )
-  absences.choose(left, required, basis.away, size - done.size)
+  absences.choose(remaining, required, basis.away, size - done.size)
 }
 
-fn schedule(
+fn visits_by_due_date(
   basis: Plan,
   interval: Interval,
   chosen: [Tail],
@@ -255,8 +255,8 @@ fn schedule(
 }
 
 fn tally_previous(records: Records, percent: Percent, interval: Interval) -> Tally {
-  results = records.inspections.filter(done => interval.previous_has(done.date))
-  inspected = Set.of(results.map(done => done.tail))
+  results = records.inspections.filter(inspection => interval.previous_has(inspection.date))
+  inspected = Set.of(results.map(inspection => inspection.tail))
   fleet =
     records.aircraft.values().filter(aircraft => was_in_fleet_before(aircraft, interval.first))
   Tally {

@@ -31,9 +31,9 @@ pub type Records {
 }
   claim is_sound_fleet(@aircraft, @date)
   claim hours_match_fleet(@hours, @aircraft)
-  claim every done in @inspections { is_sound_result(done, @date, @aircraft, @hours) }
+  claim every inspection in @inspections { is_sound_result(inspection, @date, @aircraft, @hours) }
   claim hours_never_go_down(@inspections)
-  claim every done in @inspections { could_have_flown(done, @date, @aircraft, @hours) }
+  claim every inspection in @inspections { could_have_flown(inspection, @date, @aircraft, @hours) }
 
 // The fleet isn't empty, and each aircraft is under its own tail number, with dates that can be
 // true.
@@ -58,14 +58,14 @@ spec fn hours_match_fleet(hours: Map<Tail, Hours>, listed: Map<Tail, Aircraft>) 
 
 // The result is for a listed aircraft, and neither its date nor its hours are still to come.
 spec fn is_sound_result(
-  done: Inspection,
+  inspection: Inspection,
   today: Date,
   listed: Map<Tail, Aircraft>,
   hours: Map<Tail, Hours>,
 ) -> Bool {
-  listed.has(done.tail)
-    and done.date <= today
-    and if hours.get(done.tail) is some(flown) { done.hours <= flown }
+  listed.has(inspection.tail)
+    and inspection.date <= today
+    and if hours.get(inspection.tail) is some(flown) { inspection.hours <= flown }
 }
 
 // No aircraft has a result with fewer hours than one of an earlier date.
@@ -79,14 +79,15 @@ spec fn hours_never_go_down(inspections: [Inspection]) -> Bool {
 
 // If it's in the fleet, it has flown at most 24 hours on each day from the result's to today.
 spec fn could_have_flown(
-  done: Inspection,
+  inspection: Inspection,
   today: Date,
   listed: Map<Tail, Aircraft>,
   hours: Map<Tail, Hours>,
 ) -> Bool {
-  days = today.day_number() - done.date.day_number() + 1
-  if listed.get(done.tail) is some(aircraft) and aircraft.left is none {
-    hours.get(done.tail) is some(flown) and flown.units - done.hours.units <= days * 24 * 100
+  days = today.day_number() - inspection.date.day_number() + 1
+  if listed.get(inspection.tail) is some(aircraft) and aircraft.left is none {
+    hours.get(inspection.tail) is some(flown)
+      and flown.units - inspection.hours.units <= days * 24 * 100
   }
 }
 
@@ -135,11 +136,11 @@ spec fn are_hours_of(hours: Map<Tail, Hours>, rows: [Row<FlightHours>]) -> Bool 
 }
 
 spec fn are_results_of(inspections: [Inspection], rows: [Row<Inspection>]) -> Bool {
-  inspections.size == rows.size and every at, done in inspections {
-    is_capitalized(done.tail, rows[at].value.tail)
-      and done.date == rows[at].value.date
-      and done.hours == rows[at].value.hours
-      and done.result == rows[at].value.result
+  inspections.size == rows.size and every at, inspection in inspections {
+    is_capitalized(inspection.tail, rows[at].value.tail)
+      and inspection.date == rows[at].value.date
+      and inspection.hours == rows[at].value.hours
+      and inspection.result == rows[at].value.result
   }
 }
 
@@ -223,11 +224,11 @@ fn read_results(
 ) -> List<Inspection> {
   proved require hours_match_fleet(hours, listed)
   claim if succeeds {
-    every done in result { is_sound_result(done, today, listed, hours) }
+    every inspection in result { is_sound_result(inspection, today, listed, hours) }
   }
 
   claim if succeeds {
-    every done in result { could_have_flown(done, today, listed, hours) }
+    every inspection in result { could_have_flown(inspection, today, listed, hours) }
   }
 
   claim if succeeds { hours_never_go_down(result) and are_results_of(result, rows) }
@@ -235,9 +236,10 @@ fn read_results(
   var inspections = List<Inspection>(), readings = Map<Tail, List<Reading>>()
   for at, row in rows {
     invariant are_results_of(inspections, rows[..at])
-    invariant every done in inspections {
-      readings.get(done.tail) is some(history)
-        and any reading in history { reading.date == done.date and reading.hours == done.hours }
+    invariant every inspection in inspections {
+      readings.get(inspection.tail) is some(history) and any reading in history {
+        reading.date == inspection.date and reading.hours == inspection.hours
+      }
     }
 
     tail = row.known_tail(row.value.tail, listed)
@@ -258,12 +260,13 @@ fn read_results(
     }
   }
 
-  for at, done in inspections {
-    flown = hours.get(done.tail) else continue
-    days = time.days_between(done.date, today) + 1
-    if flown - done.hours > Hours(24) * days and listed.get(done.tail)?.left is none {
-      from = Reading { date: done.date, hours: done.hours, line: rows[at].line }.describe()
-      message = "{done.tail}'s hours go up by more than 24 a day, from {from} to {flown} now"
+  for at, inspection in inspections {
+    flown = hours.get(inspection.tail) else continue
+    days = time.days_between(inspection.date, today) + 1
+    if flown - inspection.hours > Hours(24) * days and listed.get(inspection.tail)?.left is none {
+      from =
+        Reading { date: inspection.date, hours: inspection.hours, line: rows[at].line }.describe()
+      message = "{inspection.tail}'s hours go up by more than 24 a day, from {from} to {flown} now"
       fail BadRecords { source: :results, message }
     }
   }

@@ -7,7 +7,7 @@ import ./sampler { Finding, Standing }
 
 pub fn text(plan: Plan) -> Text {
   claim result.ends_with(
-    "\n{end_of_summary(plan)}\nInspect {plan.sample.size} aircraft:\n{schedule(plan)}"
+    "\n{end_of_summary(plan)}\nInspect {plan.sample.size} aircraft:\n{sample_table(plan)}"
   )
 
   lines: List<Text> = [
@@ -18,7 +18,7 @@ pub fn text(plan: Plan) -> Text {
     "Escalation: {escalation_status(plan)}",
     end_of_summary(plan),
     "Inspect {plan.sample.size} aircraft:",
-    schedule(plan),
+    sample_table(plan),
   ]
 
   lines.join("\n")
@@ -65,14 +65,14 @@ fn away_tails(plan: Plan) -> List<Tail> {
   plan.away.keys().sorted()
 }
 
-fn schedule(plan: Plan) -> Text {
-  claim result == unicode.format_table(schedule_rows(plan), [:left, :right])
+fn sample_table(plan: Plan) -> Text {
+  claim result == unicode.format_table(sample_rows(plan), [:left, :right])
 
-  unicode.format_table(schedule_rows(plan), [:left, :right])
+  unicode.format_table(sample_rows(plan), [:left, :right])
 }
 
 // Below its heading, the table is the sample, in order.
-fn schedule_rows(plan: Plan) -> List<List<Text>> {
+fn sample_rows(plan: Plan) -> List<List<Text>> {
   claim result.size == plan.sample.size + 1
   claim every at, tail in plan.sample { is_row_of(plan, tail, result[at + 1]) }
 
@@ -130,28 +130,28 @@ fn reason(plan: Plan, tail: Tail, has_most: Bool) -> Text {
     }
   }
 
-  progress = if awaiting.has(tail) { "not yet inspected clean" } else { "clean, but others aren't" }
-  why: Text = if has_most { "escalation: {progress}; most hours" } else { "escalation: {progress}" }
-  prove why["escalation: ".size] == progress[0]  // This letter tells the two kinds apart.
+  status = if awaiting.has(tail) { "not yet inspected clean" } else { "clean, but others aren't" }
+  why: Text = if has_most { "escalation: {status}; most hours" } else { "escalation: {status}" }
+  prove why["escalation: ".size] == status[0]  // This letter tells the two kinds apart.
   why
 }
 
-pub fn interval_text(made: Progress) -> Text {
+pub fn interval_text(progress: Progress) -> Text {
   claim result.ends_with(
-    "\n{end_of_summary(made.basis)}\n{done_section(made)}\n{visits_section(made)}"
+    "\n{end_of_summary(progress.basis)}\n{done_section(progress)}\n{visits_section(progress)}"
   )
 
-  (plan, interval) = (made.basis, made.interval)
+  (plan, interval) = (progress.basis, progress.interval)
   lines: List<Text> = [
     "Inspection plan on {plan.date} for the interval {interval.first} to {interval.last}",
     "",
     "Fleet: {plan.fleet.size} aircraft",
     "Required sample: {required_sample(plan)}",
     "Escalation: {escalation_status(plan)}",
-    "Previous interval: {previous_status(made.previous)}",
+    "Previous interval: {previous_status(progress.previous)}",
     end_of_summary(plan),
-    done_section(made),
-    visits_section(made),
+    done_section(progress),
+    visits_section(progress),
   ]
 
   lines.join("\n")
@@ -162,41 +162,44 @@ fn previous_status(tally: Tally) -> Text {
   "{tally.inspected} inspected (normal sample {tally.required}){warning}"
 }
 
-fn done_section(made: Progress) -> Text {
-  claim made.done.is_empty() or result.ends_with(unicode.format_table(done_rows(made), [:left]))
+fn done_section(progress: Progress) -> Text {
+  claim progress.done.is_empty()
+    or result.ends_with(unicode.format_table(done_rows(progress), [:left]))
 
-  title = "Done in this interval: {made.done.size} aircraft\n"
-  if made.done.is_empty() { return title }
-  title + unicode.format_table(done_rows(made), [:left])
+  title = "Done in this interval: {progress.done.size} aircraft\n"
+  if progress.done.is_empty() { return title }
+  title + unicode.format_table(done_rows(progress), [:left])
 }
 
-fn done_rows(made: Progress) -> List<List<Text>> {
-  claim result.size == made.done.size + 1
-  claim every at, tail in made.done { result[at + 1].first() == tail }
+fn done_rows(progress: Progress) -> List<List<Text>> {
+  claim result.size == progress.done.size + 1
+  claim every at, tail in progress.done { result[at + 1].first() == tail }
 
   var rows: List<List<Text>> = [["Tail", "Last inspected"]]
-  for tail in made.done {
-    rows.push([tail, last_inspected(standing_of(made.basis, tail))])
+  for tail in progress.done {
+    rows.push([tail, last_inspected(standing_of(progress.basis, tail))])
   }
 
   rows
 }
 
-fn visits_section(made: Progress) -> Text {
-  claim made.to_inspect.is_empty()
-    or result.ends_with(unicode.format_table(visit_rows(made), [:left, :right]))
+fn visits_section(progress: Progress) -> Text {
+  claim progress.to_inspect.is_empty()
+    or result.ends_with(unicode.format_table(visit_rows(progress), [:left, :right]))
 
-  if made.to_inspect.is_empty() { return "Nothing left to inspect in this interval.\n" }
-  title = "Inspect {made.to_inspect.size} aircraft:\n"
-  title + unicode.format_table(visit_rows(made), [:left, :right])
+  if progress.to_inspect.is_empty() { return "Nothing left to inspect in this interval.\n" }
+  title = "Inspect {progress.to_inspect.size} aircraft:\n"
+  title + unicode.format_table(visit_rows(progress), [:left, :right])
 }
 
-fn visit_rows(made: Progress) -> List<List<Text>> {
-  claim result.size == made.to_inspect.size + 1
-  claim every at, visit in made.to_inspect { shows_visit(made.basis, visit, result[at + 1]) }
+fn visit_rows(progress: Progress) -> List<List<Text>> {
+  claim result.size == progress.to_inspect.size + 1
+  claim every at, visit in progress.to_inspect {
+    shows_visit(progress.basis, visit, result[at + 1])
+  }
 
   var rows: List<List<Text>> = [["Tail", "Hours since", "Last inspected", "Due", "Why"]]
-  for visit in made.to_inspect { rows.push(visit_row(made.basis, visit)) }
+  for visit in progress.to_inspect { rows.push(visit_row(progress.basis, visit)) }
   rows
 }
 

@@ -22,8 +22,8 @@ pub port Sampling {
     proved require every listed in aircraft {
       if listed.left is none { hours.has(listed.tail) }
     }
-    proved require every done in inspections {
-      if hours.get(done.tail) is some(flown) { done.hours <= flown }
+    proved require every inspection in inspections {
+      if hours.get(inspection.tail) is some(flown) { inspection.hours <= flown }
     }
 
   // The aircraft has to be in the fleet.

@@ -6,7 +6,9 @@ import ./sampler { Standing }
 // In hundredths of an hour. An aircraft's hours never go down, so it had the most at its last
 // inspection. This doesn't look at dates, unlike the Rust and the check below.
 pub spec fn hours_since(records: Records, tail: Tail) -> Int {
-  inspected_at = records.inspections.filter(done => done.tail == tail).map(done => done.hours.units)
+  inspected_at = records.inspections
+    .filter(inspection => inspection.tail == tail)
+    .map(inspection => inspection.hours.units)
   (records.hours.get(tail) else 0).units - (inspected_at.max() else 0)
 }
 
@@ -15,49 +17,51 @@ pub spec fn is_true(records: Records, tail: Tail, standing: Standing) -> Bool {
   has_source = if standing.last_inspected is none {
     records.hours.get(tail) == standing.hours_since
   } else {
-    any done in records.inspections { done.tail == tail and counts_from(records, standing, done) }
+    any inspection in records.inspections {
+      inspection.tail == tail and is_measured_from(records, standing, inspection)
+    }
   }
 
-  has_source and every done in records.inspections {
-    if done.tail == tail { is_no_later(records, done, standing) }
+  has_source and every inspection in records.inspections {
+    if inspection.tail == tail { is_no_later(records, inspection, standing) }
   }
 }
 
-spec fn counts_from(records: Records, standing: Standing, done: Inspection) -> Bool {
-  standing.last_inspected == done.date
-    and records.hours.get(done.tail) is some(flown)
-    and standing.hours_since.units == flown.units - done.hours.units
+spec fn is_measured_from(records: Records, standing: Standing, inspection: Inspection) -> Bool {
+  standing.last_inspected == inspection.date
+    and records.hours.get(inspection.tail) is some(flown)
+    and standing.hours_since.units == flown.units - inspection.hours.units
 }
 
-spec fn is_no_later(records: Records, done: Inspection, standing: Standing) -> Bool {
+spec fn is_no_later(records: Records, inspection: Inspection, standing: Standing) -> Bool {
   standing.last_inspected is some(last)
-    and done.date <= last
-    and records.hours.get(done.tail) is some(flown)
-    and standing.hours_since.units <= flown.units - done.hours.units
+    and inspection.date <= last
+    and records.hours.get(inspection.tail) is some(flown)
+    and standing.hours_since.units <= flown.units - inspection.hours.units
 }
 
 pub fn are_confirmed(records: Records, fleet: Map<Tail, Standing>) -> Bool {
   claim result == every tail, standing in fleet { is_true(records, tail, standing) }
 
   var matched = Set<Tail>()
-  for at, done in records.inspections {
+  for at, inspection in records.inspections {
     invariant every tail, standing in fleet {
       matched.has(tail) == any seen in records.inspections[..at] {
-        seen.tail == tail and counts_from(records, standing, seen)
+        seen.tail == tail and is_measured_from(records, standing, seen)
       }
     }
 
-    standing = fleet.get(done.tail) else continue
+    standing = fleet.get(inspection.tail) else continue
     last = standing.last_inspected else return false
-    if done.date > last { return false }
+    if inspection.date > last { return false }
 
     // An earlier date can't have more hours, so there's no need to look them up.
-    if done.date < last { continue }
+    if inspection.date < last { continue }
 
-    flown = records.hours.get(done.tail) else return false
-    since = flown - done.hours
+    flown = records.hours.get(inspection.tail) else return false
+    since = flown - inspection.hours
     if since < standing.hours_since { return false }
-    if since == standing.hours_since { matched.add(done.tail) }
+    if since == standing.hours_since { matched.add(inspection.tail) }
   }
 
   fleet.all((tail, standing) => {
@@ -89,16 +93,16 @@ pub spec fn hours_since_before(records: Records, first: Date, tail: Tail) -> Int
 
 spec fn most_hours_before(results: [Inspection], first: Date, tail: Tail) -> Int {
   claim result >= 0
-  claim every done in results {
-    if done.tail == tail and done.date < first { done.hours.units <= result }
+  claim every inspection in results {
+    if inspection.tail == tail and inspection.date < first { inspection.hours.units <= result }
   }
 
-  claim result == 0 or any done in results {
-    done.tail == tail and done.date < first and done.hours.units == result
+  claim result == 0 or any inspection in results {
+    inspection.tail == tail and inspection.date < first and inspection.hours.units == result
   }
 
-  earlier = results.filter(done => done.tail == tail and done.date < first)
-  earlier.map(done => done.hours.units).max() else 0
+  earlier = results.filter(inspection => inspection.tail == tail and inspection.date < first)
+  earlier.map(inspection => inspection.hours.units).max() else 0
 }
 
 // Until an aircraft is inspected in the interval, both counts of its hours are the same.
@@ -146,15 +150,15 @@ fn hours_inspected_before(records: Records, first: Date) -> Map<Tail, Hours> {
   }
 
   var inspected_at = Map<Tail, Hours>()
-  for at, done in records.inspections {
+  for at, inspection in records.inspections {
     invariant every tail: Tail {
       (inspected_at.get(tail) else 0).units
         == most_hours_before(records.inspections[..at], first, tail)
     }
 
-    if done.date >= first { continue }
-    edit most = inspected_at.get_or_insert(done.tail, 0)
-    if done.hours > most { most = done.hours }
+    if inspection.date >= first { continue }
+    edit most = inspected_at.get_or_insert(inspection.tail, 0)
+    if inspection.hours > most { most = inspection.hours }
   }
 
   inspected_at
