@@ -17,6 +17,15 @@ pub fn files_of(fleet: [Text], hours: [Text], results: [Text]) -> Files {
   }
 }
 
+// N1 alone, at 100 hours and with no results, but for the rows that are given.
+pub fn n1_files(
+  fleet: [Text] = ["N1,,"],
+  hours: [Text] = ["N1,100"],
+  results: [Text] = [],
+) -> Files {
+  files_of(fleet, hours, results)
+}
+
 // Reads them for a plan on 2027-01-07.
 pub fn Files.read(self) -> Records { Records.read(day("2027-01-07"), @fleet, @hours, @results) }
 

@@ -1,6 +1,7 @@
 // Reads the three CSV files, and refuses them if they're damaged or contradict each other.
 import csv
 import time { Date }
+import ./csv_rows { BadRecords, Row, fleet_rows, hours_rows, result_rows }
 
 pub type Tail = Text where is_tail(it), "must be a tail number, in printable ASCII"
 pub type Hours = Decimal(2) where it >= 0
@@ -14,13 +15,13 @@ fn is_tail(text: Str) -> Bool {
 pub data Aircraft { tail: Tail, joined: Date?, left: Date? }
 
 // Here and in an Inspection, `hours` is the airframe's total since it was new.
-data FlightHours { tail: Tail, hours: Hours }
+pub data FlightHours { tail: Tail, hours: Hours }
 
 pub data Inspection { tail: Tail, date: Date, hours: Hours, result: Outcome }
 
-Aircraft is csv.Csv
-FlightHours is csv.Csv
-Inspection is csv.Csv
+pub Aircraft is csv.Csv
+pub FlightHours is csv.Csv
+pub Inspection is csv.Csv
 
 // What's known on the planning date. The Rust relies on these claims, and doesn't check them again.
 pub type Records {
@@ -90,14 +91,6 @@ spec fn could_have_flown(
       and flown.units - inspection.hours.units <= days * 24 * 100
   }
 }
-
-pub table Source | title: Str {
-  fleet          | "fleet list"
-  hours          | "flight hours"
-  results        | "inspection results"
-}
-
-pub data BadRecords { source: Source, message: Text }
 
 pub fn Records.read(date: Date, fleet_csv: Str, hours_csv: Str, results_csv: Str) -> Records {
   // A row that was dropped or replaced would leave records that agree, but aren't the files'.
@@ -177,8 +170,8 @@ fn read_fleet(rows: [Row<Aircraft>], today: Date) -> Map<Tail, Aircraft> {
     tail = upper_case(row.value.tail)
     (joined, left) = (row.value.joined, row.value.left)
     if listed.has(tail) { fail row.error("{tail} is listed twice") }
-    if joined is some(date) { row.check_date(date, today) }
-    if left is some(date) { row.check_date(date, today) }
+    if joined is some(date) { check_date(row, date, today) }
+    if left is some(date) { check_date(row, date, today) }
     if joined is some(first) and left is some(last) and last < first {
       fail row.error("{tail} left before it joined")
     }
@@ -202,7 +195,7 @@ fn read_hours(rows: [Row<FlightHours>], listed: Map<Tail, Aircraft>) -> Map<Tail
   for at, row in rows {
     invariant are_hours_of(hours, rows[..at])
 
-    tail = row.known_tail(row.value.tail, listed)
+    tail = known_tail(row, row.value.tail, listed)
     if hours.has(tail) { fail row.error("{tail} is listed twice") }
     hours[tail] = row.value.hours
   }
@@ -242,8 +235,8 @@ fn read_results(
       }
     }
 
-    tail = row.known_tail(row.value.tail, listed)
-    row.check_date(row.value.date, today)
+    tail = known_tail(row, row.value.tail, listed)
+    check_date(row, row.value.date, today)
     if hours.get(tail) is some(flown) and row.value.hours > flown {
       fail row.error("{tail} was inspected at {row.value.hours} hours, but has flown only {flown}")
     }
@@ -309,156 +302,15 @@ fn find_drop(history: [Reading]) -> (Reading, Reading)? {
   none
 }
 
-// A row of a file, with where it came from.
-type Row<T> { source: Source, line: Size, value: T }
-
-fn Row.error(self, message: Str) -> BadRecords {
-  BadRecords { source: @source, message: "line {@line}: {message}" }
-}
-
 // A mistyped year could otherwise make an aircraft look clean after every finding to come.
-fn Row.check_date(self, date: Date, today: Date) {
-  if date > today { fail @error("{date} is after the planning date, {today}") }
+fn check_date<T>(row: Row<T>, date: Date, today: Date) {
+  if date > today { fail row.error("{date} is after the planning date, {today}") }
 }
 
-fn Row.known_tail(self, written: Tail, listed: Map<Tail, Aircraft>) -> Tail {
+fn known_tail<T>(row: Row<T>, written: Tail, listed: Map<Tail, Aircraft>) -> Tail {
   tail = upper_case(written)
-  if not listed.has(tail) { fail @error("{tail} isn't in the fleet list") }
+  if not listed.has(tail) { fail row.error("{tail} isn't in the fleet list") }
   tail
 }
 
 fn upper_case(tail: Tail) -> Tail { tail.upper_ascii() }
-
-fn fleet_rows(text: Str) -> List<Row<Aircraft>> {
-  read_rows<Aircraft>(:fleet, text, optional: ["joined", "left"])
-}
-
-fn hours_rows(text: Str) -> List<Row<FlightHours>> { read_rows<FlightHours>(:hours, text) }
-
-fn result_rows(text: Str) -> List<Row<Inspection>> { read_rows<Inspection>(:results, text) }
-
-fn read_rows<T: csv.Csv + Owned>(source: Source, text: Str, optional: [Str] = []) -> List<Row<T>> {
-  parse_rows<T>(source, text, optional) catch e {
-    fail match e {
-      BadRecords(bad) => bad
-      else => BadRecords { source, message: "{e}" }
-    }
-  }
-}
-
-fn parse_rows<T: csv.Csv + Owned>(source: Source, text: Str, optional: [Str]) -> List<Row<T>> {
-  columns = csv.column_names<T>()
-  strict = csv.repair(text, ',', csv.Leniency { trim_around_quotes: true })
-  header = Header.read(strict)
-  numbered = number_extra_columns(strict, header, columns)
-  var reader = csv.named_reader(numbered, ',')
-  check_quotes(source, header.line, header.headings)
-  reader.rename_columns(column_name)
-
-  // This is checked even with no rows, or an export that failed would read as "no findings".
-  for column in columns {
-    if not reader.names.has(column) and not optional.has(column) {
-      fail BadRecords { source, message: "there's no column named {column}" }
-    }
-  }
-
-  header.check_optional_columns(source, optional)
-  if source == :results { header.check_holds_no_row(source) }
-
-  options = csv.RecordOptions { allow_missing: optional, trim_cells: true }
-  var rows = List<Row<T>>()
-  while reader.next() {
-    check_quotes(source, reader.line, reader.row)
-    rows.push(Row { source, line: reader.line, value: reader.decode<T>(options) })
-  }
-
-  rows
-}
-
-fn column_name(heading: Str) -> Text { heading.trim().lower_ascii() }
-
-// A file's first row, as it was written. An empty file has no headings.
-data Header { line: Size, row_number: Size, headings: List<Text> }
-
-fn Header.read(text: Str) -> Header {
-  var reader = csv.reader(text, ',')
-  _ = reader.next()
-  Header { line: reader.line, row_number: reader.row_number, headings: reader.row }
-}
-
-// An optional column isn't missed, so one whose heading only looks right would pass for an extra.
-fn Header.check_optional_columns(self, source: Source, optional: [Str]) {
-  for heading in @headings {
-    meant = column_name(printable_part(heading))
-    if optional.has(meant) and column_name(heading) != meant {
-      problem = "the heading of the column {meant} has a character outside printable ASCII"
-      fail BadRecords { source, message: "line {@line}: {problem}, such as a no-break space" }
-    }
-  }
-}
-
-fn printable_part(text: Str) -> Text {
-  var printable = ""
-  for letter in text.chars {
-    if letter is ' '..='~' { printable.push_char(letter) }
-  }
-
-  printable
-}
-
-// If a file's line breaks are lost, its rows read as extra columns.
-fn Header.check_holds_no_row(self, source: Source) {
-  date = @headings.first_where(heading => is_date(heading)) else return
-  problem = "the header seems to hold a row, since {date.trim()} is a date"
-  fail BadRecords { source, message: "line {@line}: {problem}" }
-}
-
-// The reader refuses any heading that's repeated, but that only matters for a column that's read.
-fn number_extra_columns(take text: Text, header: Header, columns: [Text]) -> Text {
-  var changes = List<csv.Change>()
-  for at, heading in header.headings {
-    if columns.has(column_name(heading)) { continue }
-    changes.push(:set(header.row_number, at, "{at}: {heading}"))
-  }
-
-  if changes.is_empty() { return text }
-  csv.with_changes(text, csv.Writer.for_programs(','), changes)
-}
-
-// Two stray quotes, such as ditto marks, are valid CSV for one cell that holds the rows between
-// them. A remark may really have several lines, so this only refuses lines that could be rows.
-fn check_quotes(source: Source, line: Size, cells: [Text]) {
-  if not cells.any(cell => cell.has('\n')) { return }
-
-  joined = cells.join(",")
-  lines = joined.split('\n').list()
-  hides_row = lines[1..].any(later => {
-    later.split(',').count() >= cells.size and (source != :results or has_date_or_result(later))
-  })
-
-  if hides_row and lines[0].split(',').count() >= cells.size {
-    problem = "a quoted cell runs on into what looks like another row"
-    advice = "remove a stray quote, or put the cell on one line"
-    fail BadRecords { source, message: "line {line}: {problem} ({advice})" }
-  }
-}
-
-fn has_date_or_result(line: Str) -> Bool {
-  line.split(',').any(cell => {
-    is_date(cell) or Outcome.from_name(cell.trim().lower_ascii()) is not none
-  })
-}
-
-data DateCell { date: Date }
-
-DateCell is csv.Csv
-
-// This asks the CSV reader, which accepts more forms of date than `Date.read` does. Asking is slow,
-// but they all begin with the plain form.
-fn is_date(cell: Str) -> Bool {
-  text = cell.trim()
-  if Date.read(text.first_bytes("YYYY-MM-DD".size)) is none { return false }
-  quoted = text.replace(`"`, `""`)
-  _ = csv.decode<DateCell>("date\n\"{quoted}\"", ',') catch _ { return false }
-  true
-}
