@@ -1,7 +1,9 @@
-// Reads the three CSV files, and refuses them if they're damaged or contradict each other.
+// Says what sound records are. csv_rows.stet reads the files, and cross_checks.stet refuses rows
+// that aren't sound.
 import csv
 import time { Date }
-import ./csv_rows { BadRecords, Row, fleet_rows, hours_rows, result_rows }
+import ./cross_checks { are_hours_of, are_results_of, is_fleet_of }
+import ./csv_rows { fleet_rows, hours_rows, result_rows }
 
 pub type Tail = Text where is_tail(it), "must be a tail number, in printable ASCII"
 pub type Hours = Decimal(2) where it >= 0
@@ -38,27 +40,27 @@ pub type Records {
 
 // The fleet isn't empty, and each aircraft is under its own tail number, with dates that can be
 // true.
-spec fn is_sound_fleet(listed: Map<Tail, Aircraft>, today: Date) -> Bool {
+pub spec fn is_sound_fleet(listed: Map<Tail, Aircraft>, today: Date) -> Bool {
   (any _, aircraft in listed { aircraft.left is none }) and every tail, aircraft in listed {
     aircraft.tail == tail and has_sound_dates(aircraft, today)
   }
 }
 
-spec fn has_sound_dates(aircraft: Aircraft, today: Date) -> Bool {
+pub spec fn has_sound_dates(aircraft: Aircraft, today: Date) -> Bool {
   (if aircraft.joined is some(joined) { joined <= today })
     and (if aircraft.left is some(left) { left <= today })
     and (if aircraft.joined is some(joined) and aircraft.left is some(left) { joined <= left })
 }
 
 // Every aircraft in the fleet has hours, and only listed aircraft do.
-spec fn hours_match_fleet(hours: Map<Tail, Hours>, listed: Map<Tail, Aircraft>) -> Bool {
+pub spec fn hours_match_fleet(hours: Map<Tail, Hours>, listed: Map<Tail, Aircraft>) -> Bool {
   (every tail, _ in hours { listed.has(tail) }) and every tail, aircraft in listed {
     if aircraft.left is none { hours.has(tail) }
   }
 }
 
 // The result is for a listed aircraft, and neither its date nor its hours are still to come.
-spec fn is_sound_result(
+pub spec fn is_sound_result(
   inspection: Inspection,
   today: Date,
   listed: Map<Tail, Aircraft>,
@@ -70,7 +72,7 @@ spec fn is_sound_result(
 }
 
 // No aircraft has a result with fewer hours than one of an earlier date.
-spec fn hours_never_go_down(inspections: [Inspection]) -> Bool {
+pub spec fn hours_never_go_down(inspections: [Inspection]) -> Bool {
   every earlier in inspections {
     every later in inspections {
       if earlier.tail == later.tail and earlier.date < later.date { earlier.hours <= later.hours }
@@ -79,7 +81,7 @@ spec fn hours_never_go_down(inspections: [Inspection]) -> Bool {
 }
 
 // If it's in the fleet, it has flown at most 24 hours on each day from the result's to today.
-spec fn could_have_flown(
+pub spec fn could_have_flown(
   inspection: Inspection,
   today: Date,
   listed: Map<Tail, Aircraft>,
@@ -92,6 +94,7 @@ spec fn could_have_flown(
   }
 }
 
+// Each file is read and checked before the next, so a fault in an earlier one is the one reported.
 pub fn Records.read(date: Date, fleet_csv: Str, hours_csv: Str, results_csv: Str) -> Records {
   // A row that was dropped or replaced would leave records that agree, but aren't the files'.
   claim if succeeds { result.date == date }
@@ -107,37 +110,11 @@ pub fn Records.read(date: Date, fleet_csv: Str, hours_csv: Str, results_csv: Str
     result_rows(results_csv) returns rows and are_results_of(result.inspections, rows)
   }
 
-  aircraft = read_fleet(fleet_rows(fleet_csv), date)
-  hours = read_hours(hours_rows(hours_csv), aircraft)
-  inspections = read_results(result_rows(results_csv), date, aircraft, hours)
+  aircraft = cross_checks.read_fleet(fleet_rows(fleet_csv), date)
+  hours = cross_checks.read_hours(hours_rows(hours_csv), aircraft)
+  inspections = cross_checks.read_results(result_rows(results_csv), date, aircraft, hours)
   Records { date, aircraft, hours, inspections }
 }
-
-// Here and below, each row has an entry of its own, in order. So no two rows share a key of a Map.
-spec fn is_fleet_of(listed: Map<Tail, Aircraft>, rows: [Row<Aircraft>]) -> Bool {
-  listed.size == rows.size and every at, entry in listed.entry_list() {
-    is_capitalized(entry.key, rows[at].value.tail)
-      and entry.value.joined == rows[at].value.joined
-      and entry.value.left == rows[at].value.left
-  }
-}
-
-spec fn are_hours_of(hours: Map<Tail, Hours>, rows: [Row<FlightHours>]) -> Bool {
-  hours.size == rows.size and every at, entry in hours.entry_list() {
-    is_capitalized(entry.key, rows[at].value.tail) and entry.value == rows[at].value.hours
-  }
-}
-
-spec fn are_results_of(inspections: [Inspection], rows: [Row<Inspection>]) -> Bool {
-  inspections.size == rows.size and every at, inspection in inspections {
-    is_capitalized(inspection.tail, rows[at].value.tail)
-      and inspection.date == rows[at].value.date
-      and inspection.hours == rows[at].value.hours
-      and inspection.result == rows[at].value.result
-  }
-}
-
-spec fn is_capitalized(tail: Tail, written: Tail) -> Bool { tail == written.upper_ascii() }
 
 // The fleet is the aircraft that are listed and haven't left.
 pub spec fn Records.is_in_fleet(self, tail: Tail) -> Bool {
@@ -154,163 +131,3 @@ pub fn Records.fleet(self) -> Set<Tail> {
 
   fleet
 }
-
-fn read_fleet(rows: [Row<Aircraft>], today: Date) -> Map<Tail, Aircraft> {
-  claim if succeeds { is_sound_fleet(result, today) and is_fleet_of(result, rows) }
-
-  var listed = Map<Tail, Aircraft>()
-  for at, row in rows {
-    invariant is_fleet_of(listed, rows[..at])
-
-    // The prover can find this by itself, but only after a long search.
-    invariant every tail, aircraft in listed {
-      aircraft.tail == tail and has_sound_dates(aircraft, today)
-    }
-
-    tail = upper_case(row.value.tail)
-    (joined, left) = (row.value.joined, row.value.left)
-    if listed.has(tail) { fail row.error("{tail} is listed twice") }
-    if joined is some(date) { check_date(row, date, today) }
-    if left is some(date) { check_date(row, date, today) }
-    if joined is some(first) and left is some(last) and last < first {
-      fail row.error("{tail} left before it joined")
-    }
-
-    listed[tail] = Aircraft { tail, joined, left }
-  }
-
-  if not listed.any((_, aircraft) => aircraft.left is none) {
-    fail BadRecords { source: :fleet, message: "there are no aircraft in the fleet" }
-  }
-
-  listed
-}
-
-fn read_hours(rows: [Row<FlightHours>], listed: Map<Tail, Aircraft>) -> Map<Tail, Hours> {
-  claim if succeeds {
-    hours_match_fleet(result, listed) and are_hours_of(result, rows)
-  }
-
-  var hours = Map<Tail, Hours>()
-  for at, row in rows {
-    invariant are_hours_of(hours, rows[..at])
-
-    tail = known_tail(row, row.value.tail, listed)
-    if hours.has(tail) { fail row.error("{tail} is listed twice") }
-    hours[tail] = row.value.hours
-  }
-
-  for tail, aircraft in listed {
-    if aircraft.left is none and not hours.has(tail) {
-      fail BadRecords { source: :hours, message: "{tail} is in the fleet, but has no hours" }
-    }
-  }
-
-  hours
-}
-
-fn read_results(
-  rows: [Row<Inspection>],
-  today: Date,
-  listed: Map<Tail, Aircraft>,
-  hours: Map<Tail, Hours>,
-) -> List<Inspection> {
-  proved require hours_match_fleet(hours, listed)
-  claim if succeeds {
-    every inspection in result { is_sound_result(inspection, today, listed, hours) }
-  }
-
-  claim if succeeds {
-    every inspection in result { could_have_flown(inspection, today, listed, hours) }
-  }
-
-  claim if succeeds { hours_never_go_down(result) and are_results_of(result, rows) }
-
-  var inspections = List<Inspection>(), readings = Map<Tail, List<Reading>>()
-  for at, row in rows {
-    invariant are_results_of(inspections, rows[..at])
-    invariant every inspection in inspections {
-      readings.get(inspection.tail) is some(history) and any reading in history {
-        reading.date == inspection.date and reading.hours == inspection.hours
-      }
-    }
-
-    tail = known_tail(row, row.value.tail, listed)
-    check_date(row, row.value.date, today)
-    if hours.get(tail) is some(flown) and row.value.hours > flown {
-      fail row.error("{tail} was inspected at {row.value.hours} hours, but has flown only {flown}")
-    }
-
-    inspections.push(Inspection { ..row.value, tail })
-    reading = Reading { date: row.value.date, hours: row.value.hours, line: row.line }
-    readings.get_or_insert(tail, []).push(reading)
-  }
-
-  for tail, history in readings {
-    if find_drop(history) is some((earlier, later)) {
-      message = "{tail}'s hours go down from {earlier.describe()} to {later.describe()}"
-      fail BadRecords { source: :results, message }
-    }
-  }
-
-  for at, inspection in inspections {
-    flown = hours.get(inspection.tail) else continue
-    days = time.days_between(inspection.date, today) + 1
-    if flown - inspection.hours > Hours(24) * days and listed.get(inspection.tail)?.left is none {
-      from =
-        Reading { date: inspection.date, hours: inspection.hours, line: rows[at].line }.describe()
-      message = "{inspection.tail}'s hours go up by more than 24 a day, from {from} to {flown} now"
-      fail BadRecords { source: :results, message }
-    }
-  }
-
-  inspections
-}
-
-// An aircraft's hours on a date, as one line of the results gives them.
-data Reading { date: Date, hours: Hours, line: Size }
-
-fn Reading.describe(self) -> Text { "{@hours} on {@date} (line {@line})" }
-
-// Finds two of an aircraft's readings, of which the later has fewer hours.
-fn find_drop(history: [Reading]) -> (Reading, Reading)? {
-  claim if result is some((earlier, later)) {
-    history.has(earlier)
-      and history.has(later)
-      and earlier.date < later.date
-      and later.hours < earlier.hours
-  }
-
-  claim if result is none {
-    every earlier in history {
-      every later in history {
-        if earlier.date < later.date { earlier.hours <= later.hours }
-      }
-    }
-  }
-
-  // One date's readings are sorted by their hours, so any drop is from one date to a later one.
-  sorted = history.sorted_by(reading => (reading.date, reading.hours))
-  for at in 1..sorted.size {
-    invariant every j in 0..min(at, sorted.size) {
-      every i in 0..j { sorted[i].hours <= sorted[j].hours }
-    }
-
-    if sorted[at].hours < sorted[at - 1].hours { return (sorted[at - 1], sorted[at]) }
-  }
-
-  none
-}
-
-// A mistyped year could otherwise make an aircraft look clean after every finding to come.
-fn check_date<T>(row: Row<T>, date: Date, today: Date) {
-  if date > today { fail row.error("{date} is after the planning date, {today}") }
-}
-
-fn known_tail<T>(row: Row<T>, written: Tail, listed: Map<Tail, Aircraft>) -> Tail {
-  tail = upper_case(written)
-  if not listed.has(tail) { fail row.error("{tail} isn't in the fleet list") }
-  tail
-}
-
-fn upper_case(tail: Tail) -> Tail { tail.upper_ascii() }

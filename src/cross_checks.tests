@@ -1,4 +1,5 @@
 import ./helpers { files_of, n1_files, records_of }
+import ./records { Outcome }
 
 test "an aircraft that has left keeps its results, and needs no hours" {
   records = records_of(["N1,,", "N2,,2027-01-07"], ["N1,100"], ["N2,2026-05-01,900,finding"])
