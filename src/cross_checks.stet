@@ -77,14 +77,28 @@ pub fn read_results(
 
   claim if succeeds { hours_never_go_down(result) and are_results_of(result, rows) }
 
-  var inspections = List<Inspection>(), readings = Map<Tail, List<Reading>>()
+  // A user only sees the first refusal, so this order matters: a fault in any one row, then hours
+  // that go down, and last of all hours that can't have been flown.
+  inspections = check_each_result(rows, today, listed, hours)
+  check_hours_never_go_down(inspections, rows)
+  check_hours_could_be_flown(inspections, rows, today, listed, hours)
+  inspections
+}
+
+fn check_each_result(
+  rows: [Row<Inspection>],
+  today: Date,
+  listed: Map<Tail, Aircraft>,
+  hours: Map<Tail, Hours>,
+) -> List<Inspection> {
+  claim if succeeds { are_results_of(result, rows) }
+  claim if succeeds {
+    every inspection in result { is_sound_result(inspection, today, listed, hours) }
+  }
+
+  var inspections = List<Inspection>()
   for at, row in rows {
     invariant are_results_of(inspections, rows[..at])
-    invariant every inspection in inspections {
-      readings.get(inspection.tail) is some(history) and any reading in history {
-        reading.date == inspection.date and reading.hours == inspection.hours
-      }
-    }
 
     tail = known_tail(row, row.value.tail, listed)
     check_date(row, row.value.date, today)
@@ -93,8 +107,23 @@ pub fn read_results(
     }
 
     inspections.push(Inspection { ..row.value, tail })
-    reading = Reading { date: row.value.date, hours: row.value.hours, line: row.line }
-    readings.get_or_insert(tail, []).push(reading)
+  }
+
+  inspections
+}
+
+// Here and in the next check, `rows` only gives each inspection's line.
+fn check_hours_never_go_down(inspections: [Inspection], rows: [Row<Inspection>]) {
+  claim if succeeds { hours_never_go_down(inspections) }
+
+  var readings = Map<Tail, List<Reading>>()
+  for at, inspection in inspections {
+    invariant every seen in inspections[..at] {
+      readings.get(seen.tail) is some(history)
+        and any reading in history { reading.date == seen.date and reading.hours == seen.hours }
+    }
+
+    readings.get_or_insert(inspection.tail, []).push(Reading.of(inspection, rows[at].line))
   }
 
   for tail, history in readings {
@@ -103,23 +132,37 @@ pub fn read_results(
       fail BadRecords { source: :results, message }
     }
   }
+}
+
+fn check_hours_could_be_flown(
+  inspections: [Inspection],
+  rows: [Row<Inspection>],
+  today: Date,
+  listed: Map<Tail, Aircraft>,
+  hours: Map<Tail, Hours>,
+) {
+  proved require hours_match_fleet(hours, listed)
+  claim if succeeds {
+    every inspection in inspections { could_have_flown(inspection, today, listed, hours) }
+  }
 
   for at, inspection in inspections {
     flown = hours.get(inspection.tail) else continue
     days = time.days_between(inspection.date, today) + 1
     if flown - inspection.hours > Hours(24) * days and listed.get(inspection.tail)?.left is none {
-      from =
-        Reading { date: inspection.date, hours: inspection.hours, line: rows[at].line }.describe()
+      from = Reading.of(inspection, rows[at].line).describe()
       message = "{inspection.tail}'s hours go up by more than 24 a day, from {from} to {flown} now"
       fail BadRecords { source: :results, message }
     }
   }
-
-  inspections
 }
 
 // An aircraft's hours on a date, as one line of the results gives them.
 data Reading { date: Date, hours: Hours, line: Size }
+
+fn Reading.of(inspection: Inspection, line: Size) -> Reading {
+  Reading { date: inspection.date, hours: inspection.hours, line }
+}
 
 fn Reading.describe(self) -> Text { "{@hours} on {@date} (line {@line})" }
 

@@ -133,6 +133,11 @@ test "the largest hours and the earliest date don't overflow" {
       + " to 92233720368547758.07 now"
 }
 
+test "a fault in one row comes before hours that go down on earlier lines" {
+  results: [Text] = ["N1,2026-01-01,6,clean", "N1,2026-01-02,5,clean", "N2,2026-01-01,5,clean"]
+  expect n1_files(results: results).verdict() == "results: line 4: N2 isn't in the fleet list"
+}
+
 test "any other refusal comes before that of hours that can't have been flown" {
   expect n1_files(results: ["N1,2027-01-07,5,clean", "N2,2026-01-01,5,clean"]).verdict()
     == "results: line 3: N2 isn't in the fleet list"
