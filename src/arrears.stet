@@ -1,7 +1,6 @@
 // Works out how long each aircraft that an escalation awaits has owed a clean inspection.
 import time { Date }
-import ./clearance
-import ./findings
+import ./history
 import ./plan { WrongAnswer }
 import ./records { Inspection, Records, Tail }
 
@@ -22,7 +21,7 @@ pub fn owed_since(
   }
 
   notices = deciding_notices(records)
-  last_clean = clearance.last_clean_dates(records, records.date)
+  last_clean = history.last_clean_dates(records, records.date)
   var owed = Map<Tail, Date>()
   for tail in awaiting {
     unanswered = first_from(notices, last_clean.get(tail)) else fail WrongAnswer.wrong_awaited
@@ -62,7 +61,7 @@ spec fn counts_as_of(
   tail: Tail,
   found: Inspection,
 ) -> Date? {
-  if found.result == :clean or findings.is_clean_since(records.inspections, tail, found.date) {
+  if found.result == :clean or history.is_clean_since(records.inspections, tail, found.date) {
     return none
   }
 

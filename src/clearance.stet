@@ -1,6 +1,7 @@
 // Checks against the records themselves that no finding is outstanding. The sampler names the day
 // when the fleet was cleared, so this only has to confirm it.
 import time { Date }
+import ./history
 import ./records { Aircraft, Records, Tail }
 import ./sampler { Escalation }
 
@@ -81,51 +82,20 @@ fn is_fleet_clean(records: Records, found_on: Date, day: Date) -> Bool {
     }
   }
 
-  records.aircraft.any((_, aircraft) => was_in_fleet(aircraft, day))
-    and records.aircraft.all((tail, aircraft) => clean.has(tail) or not was_in_fleet(aircraft, day))
+  number = day.day_number()
+  records.aircraft.any((_, aircraft) => history.was_in_fleet(aircraft, number))
+    and records.aircraft.all((tail, aircraft) => {
+      clean.has(tail) or not history.was_in_fleet(aircraft, number)
+    })
 }
 
 fn confirms_reinspections(records: Records, day: Date) -> Bool {
   claim result == were_reinspected(records, day)
 
-  last_clean = last_clean_dates(records, day)
+  last_clean = history.last_clean_dates(records, day)
   records.inspections.all(found => {
     found.result == :clean
       or (records.aircraft.get(found.tail)?.left is some(left) and left <= day)
       or (last_clean.get(found.tail) is some(last) and found.date < last)
   })
-}
-
-// Each aircraft's latest clean inspection, up to and including `day`.
-pub fn last_clean_dates(records: Records, day: Date) -> Map<Tail, Date> {
-  claim every tail: Tail {
-    every since: Date {
-      (result.get(tail) is some(last) and since < last) == any inspection in records.inspections {
-        inspection.tail == tail and inspection.result == :clean and since < inspection.date <= day
-      }
-    }
-  }
-
-  var last_clean = Map<Tail, Date>()
-  for at, inspection in records.inspections {
-    invariant every tail: Tail {
-      every since: Date {
-        (last_clean.get(tail) is some(last) and since < last)
-          == any seen in records.inspections[..at] {
-            seen.tail == tail and seen.result == :clean and since < seen.date <= day
-          }
-      }
-    }
-
-    if inspection.result == :finding or inspection.date > day { continue }
-    if last_clean.get(inspection.tail) is some(last) and inspection.date <= last { continue }
-    last_clean[inspection.tail] = inspection.date
-  }
-
-  last_clean
-}
-
-fn was_in_fleet(aircraft: Aircraft, day: Date) -> Bool {
-  has_joined = if aircraft.joined is some(joined) { joined <= day } else { true }
-  has_joined and if aircraft.left is some(left) { day < left } else { true }
 }

@@ -1,6 +1,7 @@
 // Checks against the records themselves which finding an escalation names, and which aircraft it
 // awaits. clearance.stet checks that one may close.
 import time { Date }
+import ./history { is_clean_since }
 import ./records { Inspection, Records, Tail }
 import ./sampler { Finding }
 
@@ -29,12 +30,6 @@ pub spec fn awaits(records: Records, found_on: Date, awaiting: Set<Tail>) -> Boo
   awaiting.size > 0 and every tail: Tail {
     awaiting.has(tail)
       == (records.is_in_fleet(tail) and not is_clean_since(records.inspections, tail, found_on))
-  }
-}
-
-pub spec fn is_clean_since(results: [Inspection], tail: Tail, found_on: Date) -> Bool {
-  any inspection in results {
-    inspection.tail == tail and inspection.result == :clean and found_on < inspection.date
   }
 }
 

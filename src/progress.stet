@@ -3,10 +3,10 @@
 import time { Date }
 import ./absences
 import ./arrears
-import ./findings
+import ./history
 import ./interval { Interval }
 import ./plan { Percent, Plan }
-import ./records { Aircraft, Inspection, Records, Tail }
+import ./records { Inspection, Records, Tail }
 import ./sampler { Escalation }
 import ./standings
 
@@ -55,7 +55,7 @@ spec fn is_left_unanswered(records: Records, first: Date, tail: Tail, found: Ins
   found.result == :finding
     and found.date < first
     and not (records.aircraft.get(found.tail)?.joined is some(joined) and first <= joined)
-    and not findings.is_clean_since(records.inspections, tail, found.date)
+    and not history.is_clean_since(records.inspections, tail, found.date)
 }
 
 // It was already in the fleet at such a finding.
@@ -257,18 +257,12 @@ fn visits_by_due_date(
 fn tally_previous(records: Records, percent: Percent, interval: Interval) -> Tally {
   results = records.inspections.filter(inspection => interval.previous_has(inspection.date))
   inspected = Set.of(results.map(inspection => inspection.tail))
-  fleet =
-    records.aircraft.values().filter(aircraft => was_in_fleet_before(aircraft, interval.first))
+  last_day = interval.first.day_number() - 1
+  fleet = records.aircraft.values().filter(aircraft => history.was_in_fleet(aircraft, last_day))
   Tally {
     inspected: fleet.count(aircraft => inspected.has(aircraft.tail)),
     required: plan.required_size(percent, fleet.size),
   }
-}
-
-// Whether it was in the fleet on the day before `first`.
-fn was_in_fleet_before(aircraft: Aircraft, first: Date) -> Bool {
-  not (aircraft.joined is some(joined) and first <= joined)
-    and not (aircraft.left is some(left) and left < first)
 }
 
 // What the lemmas below need to know of a checked Plan.

@@ -1,4 +1,4 @@
-import ./helpers { day, records_of, tails_of }
+import ./helpers { day, files_of, records_of, tails_of }
 
 // The interval is from 2026-11-01 to 2027-01-30, and the aircraft have flown 400 to 100 hours.
 fn progress_of(
@@ -76,6 +76,14 @@ test "the previous interval takes the fleet on its last day" {
     == Tally { inspected: 1, required: 3 }
   expect progress_of(50, results, each("N9,,2026-10-31", "N9,2026-11-01,2026-12-31")).previous
     == Tally { inspected: 0, required: 2 }
+}
+
+test "the calendar's first interval has a previous one, though its last day has no date" {
+  files = files_of(["N1,,0000-01-01", "N2,,", "N3,0000-01-01,"], ["N2,5", "N3,5"], [])
+  first = day("0000-01-01")
+  records = Records.read(first, files.fleet, files.hours, files.results)
+  interval = Interval.holding(first, first, 1) else panic("it's in range")
+  expect Progress.make(records, 100, interval).previous == Tally { inspected: 0, required: 2 }
 }
 
 test "an aircraft that's away is passed over, unless it's highest-time or too few others are left" {
