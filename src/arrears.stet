@@ -1,8 +1,8 @@
 // Works out how long each aircraft that an escalation awaits has owed a clean inspection.
 import time { Date }
 import ./history
-import ./plan { WrongAnswer }
 import ./records { Inspection, Records, Tail }
+import ./sampler { WrongAnswer }
 
 // For each aircraft, the earliest day as of which a finding counts that it has had no clean result
 // since. One from before it joined counts as of its joining day, and only if it joined in an

@@ -1,5 +1,5 @@
 // Compares plans with a model that lives through the fleet's history a day at a time, as the Rust
-// does. clearance.tests works back from the latest finding instead.
+// does. escalation_model.tests works back from the latest finding instead.
 import ./helpers { day, records_of }
 import ./plan { Percent, Plan }
 import ./records { Tail }

@@ -2,10 +2,9 @@
 // claims here say that no Plan can skip the checks.
 import time { Date }
 import ./absences
-import ./clearance
-import ./findings
+import ./escalations
 import ./records { Hours, Records, Tail }
-import ./sampler { Escalation, Sampler, Standing }
+import ./sampler { Escalation, Sampler, Standing, WrongAnswer }
 import ./standings
 
 pub type Percent = Decimal(2) where 0 <= it <= 100
@@ -63,18 +62,6 @@ spec fn has_most_hours(fleet: Map<Tail, Standing>, tail: Tail) -> Bool {
     and every _, other in fleet { other.hours_since <= standing.hours_since }
 }
 
-// The rule that one of the sampler's answers broke.
-pub table WrongAnswer | message: Str {
-  wrong_standing      | "its last inspections, or the hours since, don't match the records"
-  too_small           | "its sample is smaller than the required size"
-  misses_highest_time | "its sample leaves out an aircraft with the most hours"
-  misses_escalation   | "its sample leaves out an aircraft during an escalation"
-  misses_finding      | "it reports no open escalation, but the records don't bear that out"
-  wrong_finding       | "the finding that it names isn't the latest one on record"
-  wrong_awaited       | "the aircraft that it awaits don't match the records"
-  wrong_joining       | "it says that an aircraft joined outside the escalation that's still open"
-}
-
 // The percentage of the fleet, rounded up.
 pub fn required_size(percent: Percent, fleet_size: Size) -> Size {
   claim result * 10_000 >= percent.units * fleet_size
@@ -109,7 +96,7 @@ pub fn Plan.make(records: Records, percent: Percent, away: Set<Tail> = Set()) ->
 
   // No aircraft is spared while a finding is outstanding, whatever the sampler says.
   claim if succeeds {
-    clearance.every_finding_is_cleared(records) or every tail: Tail {
+    escalations.every_finding_is_cleared(records) or every tail: Tail {
       if records.is_in_fleet(tail) { result.sample.has(tail) }
     }
   }
@@ -127,7 +114,7 @@ pub fn Plan.make(records: Records, percent: Percent, away: Set<Tail> = Set()) ->
     }
   }
 
-  claim if succeeds { is_true_escalation(records, result.escalation) }
+  claim if succeeds { escalations.is_true(records, result.escalation) }
 
   state = Sampler.of(records)
   tails = records.fleet()
@@ -148,7 +135,7 @@ pub fn Plan.make(records: Records, percent: Percent, away: Set<Tail> = Set()) ->
   if not Set.of(ranked).has_all(highest) { fail WrongAnswer.misses_highest_time }
 
   escalation = state.escalation()
-  check_escalation(records, escalation)
+  escalations.check(records, escalation)
   if escalation is :open(_, _) and not Set.of(ranked).has_all(tails) {
     fail WrongAnswer.misses_escalation
   }
@@ -168,37 +155,6 @@ pub fn Plan.make(records: Records, percent: Percent, away: Set<Tail> = Set()) ->
     ranked,
     sample,
     joined_in_escalation,
-  }
-}
-
-// The records bear out each thing that the escalation says.
-pub spec fn is_true_escalation(records: Records, escalation: Escalation) -> Bool {
-  match escalation {
-    :no_findings => every inspection in records.inspections { inspection.result == :clean }
-    :open(finding, awaiting) =>
-      findings.is_latest(records, finding) and findings.awaits(records, finding.date, awaiting)
-    :closed(finding, day) => findings.is_latest(records, finding)
-      and day <= records.date
-      and clearance.was_inspected_clean(records, finding.date, day)
-      and clearance.were_reinspected(records, day)
-  }
-}
-
-fn check_escalation(records: Records, escalation: Escalation) {
-  claim succeeds == is_true_escalation(records, escalation)
-  claim if succeeds {
-    escalation is :open(_, _) or clearance.every_finding_is_cleared(records)
-  }
-
-  if escalation is :open(finding, awaiting) {
-    if not findings.confirms_finding(records, finding) { fail WrongAnswer.wrong_finding }
-    if not findings.confirms_awaiting(records, finding.date, awaiting) {
-      fail WrongAnswer.wrong_awaited
-    }
-  } else if not clearance.is_confirmed(records, escalation) {
-    fail WrongAnswer.misses_finding
-  } else if escalation is :closed(finding, _) and not findings.confirms_finding(records, finding) {
-    fail WrongAnswer.wrong_finding
   }
 }
 

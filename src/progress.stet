@@ -3,6 +3,7 @@
 import time { Date }
 import ./absences
 import ./arrears
+import ./escalations
 import ./history
 import ./interval { Interval }
 import ./plan { Percent, Plan }
@@ -269,7 +270,7 @@ fn tally_previous(records: Records, percent: Percent, interval: Interval) -> Tal
 spec fn is_plan_of(records: Records, basis: Plan) -> Bool {
   (every tail: Tail { basis.fleet.has(tail) == records.is_in_fleet(tail) })
     and (every tail, standing in basis.fleet { standings.is_true(records, tail, standing) })
-    and plan.is_true_escalation(records, basis.escalation)
+    and escalations.is_true(records, basis.escalation)
 }
 
 proof fn credit_is_earned(records: Records, basis: Plan, interval: Interval, tail: Tail) {

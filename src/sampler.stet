@@ -13,6 +13,18 @@ pub type Escalation =
   | open(finding: Finding, awaiting: Set<Tail>)  // These have had no clean inspection since.
   | closed(finding: Finding, cleared_on: Date)
 
+// The rule that one of the sampler's answers broke.
+pub table WrongAnswer | message: Str {
+  wrong_standing      | "its last inspections, or the hours since, don't match the records"
+  too_small           | "its sample is smaller than the required size"
+  misses_highest_time | "its sample leaves out an aircraft with the most hours"
+  misses_escalation   | "its sample leaves out an aircraft during an escalation"
+  misses_finding      | "it reports no open escalation, but the records don't bear that out"
+  wrong_finding       | "the finding that it names isn't the latest one on record"
+  wrong_awaited       | "the aircraft that it awaits don't match the records"
+  wrong_joining       | "it says that an aircraft joined outside the escalation that's still open"
+}
+
 // A handle to the state. It's loaded once, and then answers all of a planning run's questions.
 pub foreign type Sampler
 
