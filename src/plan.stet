@@ -3,7 +3,7 @@
 import time { Date }
 import ./absences
 import ./escalations
-import ./records { Hours, Records, Tail }
+import ./records { Records, Tail }
 import ./sampler { Escalation, Sampler, Standing, WrongAnswer }
 import ./standings
 
@@ -131,7 +131,7 @@ pub fn Plan.make(records: Records, percent: Percent, away: Set<Tail> = Set()) ->
   size_with_spares = min(size + away.size, fleet.size)
   ranked = state.sample(tails, size_with_spares)
   if ranked.size < size_with_spares { fail WrongAnswer.too_small }
-  highest = with_most_hours(fleet)
+  highest = standings.tied_for_most(fleet, standing => standing.hours_since.units)
   if not Set.of(ranked).has_all(highest) { fail WrongAnswer.misses_highest_time }
 
   escalation = state.escalation()
@@ -156,33 +156,4 @@ pub fn Plan.make(records: Records, percent: Percent, away: Set<Tail> = Set()) ->
     sample,
     joined_in_escalation,
   }
-}
-
-// The most hours that any aircraft has flown since its last inspection, or none for no aircraft.
-pub fn most_hours(fleet: Map<Tail, Standing>) -> Hours? {
-  claim (result is none) == fleet.is_empty()
-  claim if result is some(most) {
-    (every _, standing in fleet { standing.hours_since <= most })
-      and any _, standing in fleet { standing.hours_since == most }
-  }
-
-  fleet.map((_, standing) => standing.hours_since).max()
-}
-
-fn with_most_hours(fleet: Map<Tail, Standing>) -> Set<Tail> {
-  claim every tail: Tail { result.has(tail) == has_most_hours(fleet, tail) }
-
-  claim every tail, standing in fleet {
-    result.has(tail) or any other in result {
-      fleet.get(other) is some(most) and most.hours_since > standing.hours_since
-    }
-  }
-
-  most = most_hours(fleet)
-  var tied = Set<Tail>()
-  for tail, standing in fleet {
-    if standing.hours_since == most { tied.add(tail) }
-  }
-
-  tied
 }

@@ -1,4 +1,5 @@
 import ./helpers { day, records_of, tails_of }
+import ./records { Hours }
 import ./sampler { Finding, Sampling }
 
 expect required_size(25, 8) == 2

@@ -1,9 +1,10 @@
 // Words a plan for the engineers who read it.
 import unicode
-import ./plan { Plan, most_hours, required_size }
+import ./plan { Plan, required_size }
 import ./progress { Progress, Tally, Visit }
 import ./records { Tail }
 import ./sampler { Finding, Standing }
+import ./standings
 
 pub fn text(plan: Plan) -> Text {
   claim result.ends_with(
@@ -79,14 +80,14 @@ fn sample_rows(plan: Plan) -> List<List<Text>> {
   // No aircraft is printed twice.
   claim result[1..].all_distinct(row => row.first())
 
-  most = most_hours(plan.fleet) else panic("a fleet is never empty")
+  with_most = standings.tied_for_most(plan.fleet, standing => standing.hours_since.units)
   var rows: List<List<Text>> = [["Tail", "Hours since", "Last inspected", "Why"]]
   for at, tail in plan.sample {
     invariant rows.size == at + 1
       and every i in 0..at { is_row_of(plan, plan.sample[i], rows[i + 1]) }
 
     standing = standing_of(plan, tail)
-    why = reason(plan, tail, has_most: standing.hours_since == most)
+    why = reason(plan, tail, has_most: with_most.has(tail))
     rows.push([tail, "{standing.hours_since}", last_inspected(standing), why])
   }
 

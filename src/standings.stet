@@ -125,19 +125,25 @@ pub fn highest_time(records: Records, first: Date) -> Set<Tail> {
 
   prove every tail: Tail { flown.has(tail) == records.is_in_fleet(tail) }
   prove every tail, hours in flown { hours == hours_since_before(records, first, tail) }
-  tied_for_most(flown)
+  tied_for_most(flown, hours => hours)
 }
 
-fn tied_for_most(flown: Map<Tail, Int>) -> Set<Tail> {
+// The aircraft that have the most hours, or tie for them.
+pub fn tied_for_most<T>(fleet: Map<Tail, T>, hours: fn(T) -> Int) -> Set<Tail> {
   claim every tail: Tail {
     result.has(tail)
-      == (flown.get(tail) is some(hours) and every _, other in flown { other <= hours })
+      == (fleet.get(tail) is some(own) and every _, other in fleet { hours(other) <= hours(own) })
   }
 
-  most = flown.values().max()
+  claim every tail, own in fleet {
+    result.has(tail)
+      or any other in result { fleet.get(other) is some(most) and hours(most) > hours(own) }
+  }
+
+  most = fleet.map((_, own) => hours(own)).max()
   var tied = Set<Tail>()
-  for tail, hours in flown {
-    if hours == most { tied.add(tail) }
+  for tail, own in fleet {
+    if hours(own) == most { tied.add(tail) }
   }
 
   tied
