@@ -14,12 +14,21 @@ pub fn text(plan: Plan) -> Text {
   lines: List<Text> = [
     "Inspection plan for the interval starting {plan.date}",
     "",
-    "Fleet: {plan.fleet.size} aircraft",
-    "Required sample: {required_sample(plan)}",
-    "Escalation: {escalation_status(plan)}",
+    summary(plan),
     end_of_summary(plan),
     "Inspect {plan.sample.size} aircraft:",
     sample_table(plan),
+  ]
+
+  lines.join("\n")
+}
+
+// The lines that both kinds of plan have below their title.
+fn summary(plan: Plan) -> Text {
+  lines: List<Text> = [
+    "Fleet: {plan.fleet.size} aircraft",
+    "Required sample: {required_sample(plan)}",
+    "Escalation: {escalation_status(plan)}",
   ]
 
   lines.join("\n")
@@ -146,9 +155,7 @@ pub fn interval_text(progress: Progress) -> Text {
   lines: List<Text> = [
     "Inspection plan on {plan.date} for the interval {interval.first} to {interval.last}",
     "",
-    "Fleet: {plan.fleet.size} aircraft",
-    "Required sample: {required_sample(plan)}",
-    "Escalation: {escalation_status(plan)}",
+    summary(plan),
     "Previous interval: {previous_status(progress.previous)}",
     end_of_summary(plan),
     done_section(progress),
