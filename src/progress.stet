@@ -2,7 +2,7 @@
 // Plan, whose ranking gives no credit for what's done, and so has enough aircraft to choose from.
 import time { Date }
 import ./absences
-import ./arrears
+import ./due_dates
 import ./escalations
 import ./history
 import ./interval { Interval }
@@ -130,7 +130,7 @@ pub fn Progress.make(
   done = list_done(basis, interval)
   highest = standings.highest_time(records, interval.first)
   owed = if basis.escalation is :open(_, awaiting) {
-    arrears.owed_since(records, awaiting, basis.joined_in_escalation)
+    due_dates.owed_since(records, awaiting, basis.joined_in_escalation)
   } else {
     Map<Tail, Date>()
   }
@@ -308,6 +308,6 @@ proof fn arrears_are_old(
   tail: Tail,
   since: Date,
 ) {
-  require arrears.is_owed_since(records, joined_in_escalation, tail, since)
+  require due_dates.is_owed_since(records, joined_in_escalation, tail, since)
   claim if since < first { can_be_overdue(records, first, tail) }
 }

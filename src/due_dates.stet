@@ -4,9 +4,7 @@ import ./history
 import ./records { Inspection, Records, Tail }
 import ./sampler { WrongAnswer }
 
-// For each aircraft, the earliest day as of which a finding counts that it has had no clean result
-// since. One from before it joined counts as of its joining day, and only if it joined in an
-// escalation. None counts as of a day before the aircraft that had it joined.
+// The day since which each awaited aircraft has owed a clean inspection.
 pub fn owed_since(
   records: Records,
   awaiting: Set<Tail>,
@@ -25,15 +23,17 @@ pub fn owed_since(
   var owed = Map<Tail, Date>()
   for tail in awaiting {
     unanswered = first_from(notices, last_clean.get(tail)) else fail WrongAnswer.wrong_awaited
-    owed[tail] = if records.aircraft.get(tail)?.joined is some(joined)
-        and unanswered.found_on < joined {
-      if joined_in_escalation.has(tail) {
-        max(joined, unanswered.effective_on)
-      } else {
-        (first_from(notices, joined) else fail WrongAnswer.wrong_joining).effective_on
-      }
-    } else {
+    joined = records.aircraft.get(tail)?.joined else unanswered.found_on
+    owed[tail] = if joined <= unanswered.found_on {
+      // It was already in the fleet at the finding.
       unanswered.effective_on
+    } else if joined_in_escalation.has(tail) {
+      // It joined later, during an escalation, and owes nothing from before that day.
+      max(joined, unanswered.effective_on)
+    } else {
+      // It joined later, with no escalation open, so only the findings from that day on count.
+      next = first_from(notices, joined) else fail WrongAnswer.wrong_joining
+      next.effective_on
     }
   }
 
@@ -55,6 +55,9 @@ pub spec fn is_owed_since(
     }
 }
 
+// The day as of which a finding counts against `tail`, if it has had no clean result since. One
+// from before `tail` joined counts as of its joining day, and only if it joined in an escalation.
+// None counts as of a day before the aircraft that had it joined.
 spec fn counts_as_of(
   records: Records,
   joined_in_escalation: Set<Tail>,
