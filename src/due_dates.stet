@@ -1,11 +1,85 @@
-// Works out how long each aircraft that an escalation awaits has owed a clean inspection.
+// When an aircraft is due. One that an escalation awaits is due at the end of the interval in which
+// it began to owe a clean inspection. Any other is due at the end of this interval.
 import time { Date }
 import ./history
+import ./interval { Interval }
+import ./plan { Plan }
 import ./records { Inspection, Records, Tail }
 import ./sampler { WrongAnswer }
 
+// `owed` has the day since which each awaited aircraft has owed a clean inspection.
+pub type DueDates { pub readonly interval: Interval, owed: Map<Tail, Date> }
+
+pub fn DueDates.of(self, tail: Tail) -> Date {
+  claim if @is_overdue(tail) { result < @interval.first } else { result == @interval.last }
+
+  if @owed.get(tail) is some(since) { @interval.deadline_for(since) } else { @interval.last }
+}
+
+pub spec fn DueDates.is_overdue(self, tail: Tail) -> Bool {
+  @owed.get(tail) is some(since) and since < @interval.first
+}
+
+pub fn DueDates.find(records: Records, plan: Plan, interval: Interval) -> DueDates {
+  proved require plan.agrees_with(records)
+  claim if succeeds { result.interval == interval }
+  claim if succeeds {
+    every tail: Tail {
+      if must_be_overdue(records, interval.first, tail) {
+        result.is_overdue(tail) and plan.escalation is :open(_, awaiting) and awaiting.has(tail)
+      }
+    }
+  }
+
+  claim if succeeds {
+    every tail: Tail {
+      if result.is_overdue(tail) { may_be_overdue(records, interval.first, tail) }
+    }
+  }
+
+  proof overdue_are_awaited(records, plan, interval.first)
+  :open(_, awaiting) = plan.escalation else return DueDates { interval, owed: Map() }
+  owed = owed_since(records, awaiting, plan.joined_in_escalation)
+  proof old_debts_may_be_overdue(records, plan.joined_in_escalation, interval.first, owed)
+  DueDates { interval, owed }
+}
+
+// The next two bound who's overdue in the interval that starts on `first`, by the records alone.
+// They differ for an aircraft that joined after the finding, where the sampler's word decides.
+
+// It's in the fleet, and already was on the day of an overdue finding.
+pub spec fn must_be_overdue(records: Records, first: Date, tail: Tail) -> Bool {
+  records.is_in_fleet(tail) and any found in records.inspections {
+    is_overdue_finding(records, first, tail, found) and had_joined_by(records, tail, found.date)
+  }
+}
+
+// It has an overdue finding to answer, and had joined before this interval.
+pub spec fn may_be_overdue(records: Records, first: Date, tail: Tail) -> Bool {
+  had_joined_before(records, tail, first)
+    and any found in records.inspections { is_overdue_finding(records, first, tail, found) }
+}
+
+// A finding of an earlier interval, on an aircraft that had joined before this one, since which
+// `tail` has had no clean result.
+spec fn is_overdue_finding(records: Records, first: Date, tail: Tail, found: Inspection) -> Bool {
+  found.result == :finding
+    and found.date < first
+    and had_joined_before(records, found.tail, first)
+    and not history.is_clean_since(records.inspections, tail, found.date)
+}
+
+// Here and below, an aircraft with no joining day has been there from the start.
+spec fn had_joined_by(records: Records, tail: Tail, day: Date) -> Bool {
+  if records.aircraft.get(tail)?.joined is some(joined) { joined <= day }
+}
+
+spec fn had_joined_before(records: Records, tail: Tail, day: Date) -> Bool {
+  if records.aircraft.get(tail)?.joined is some(joined) { joined < day }
+}
+
 // The day since which each awaited aircraft has owed a clean inspection.
-pub fn owed_since(
+fn owed_since(
   records: Records,
   awaiting: Set<Tail>,
   joined_in_escalation: Set<Tail>,
@@ -41,7 +115,7 @@ pub fn owed_since(
 }
 
 // Some finding counts against the aircraft as of `since`, and none counts as of an earlier day.
-pub spec fn is_owed_since(
+spec fn is_owed_since(
   records: Records,
   joined_in_escalation: Set<Tail>,
   tail: Tail,
@@ -148,4 +222,25 @@ fn first_from(notices: [Notice], from: Date?) -> Notice? {
 
   earliest = from else return notices.first()
   notices.get(notices.partition_point(notice => notice.found_on < earliest))
+}
+
+proof fn overdue_are_awaited(records: Records, plan: Plan, first: Date) {
+  require plan.agrees_with(records)
+  claim every tail: Tail {
+    if must_be_overdue(records, first, tail) {
+      plan.escalation is :open(_, awaiting) and awaiting.has(tail)
+    }
+  }
+}
+
+proof fn old_debts_may_be_overdue(
+  records: Records,
+  joined_in_escalation: Set<Tail>,
+  first: Date,
+  owed: Map<Tail, Date>,
+) {
+  require every tail, since in owed { is_owed_since(records, joined_in_escalation, tail, since) }
+  claim every tail, since in owed {
+    if since < first { may_be_overdue(records, first, tail) }
+  }
 }

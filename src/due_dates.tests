@@ -1,5 +1,4 @@
 import ./helpers { day, records_of }
-import ./plan { Plan }
 import ./sampler { Sampling }
 
 // Since when N2, which an escalation awaits, has owed a clean inspection.

@@ -52,6 +52,13 @@ pub type Plan {
       or not can_fill(@percent, @fleet.size, @away, @fleet.keys())
   }
 
+// What `Plan.make` has checked against the records, for the code that builds on a Plan.
+pub spec fn Plan.agrees_with(self, records: Records) -> Bool {
+  (every tail: Tail { @fleet.has(tail) == records.is_in_fleet(tail) })
+    and (every tail, standing in @fleet { standings.is_true(records, tail, standing) })
+    and escalations.is_true(records, @escalation)
+}
+
 // Those of `tails` that aren't away come to the required percentage of the fleet.
 pub spec fn can_fill(percent: Percent, fleet_size: Int, away: Set<Tail>, tails: [Tail]) -> Bool {
   tails.count(tail => not away.has(tail)) * 10_000 >= percent.units * fleet_size

@@ -2,12 +2,11 @@
 // Plan, whose ranking gives no credit for what's done, and so has enough aircraft to choose from.
 import time { Date }
 import ./absences
-import ./due_dates
-import ./escalations
+import ./due_dates { DueDates, may_be_overdue, must_be_overdue }
 import ./history
 import ./interval { Interval }
 import ./plan { Percent, Plan }
-import ./records { Inspection, Records, Tail }
+import ./records { Records, Tail }
 import ./sampler { Escalation }
 import ./standings
 
@@ -50,29 +49,6 @@ spec fn earns_credit(records: Records, escalation: Escalation, first: Date, tail
   }
 }
 
-// The finding is from before `first`, on an aircraft that had joined before then, and `tail` has
-// had no clean result since.
-spec fn is_left_unanswered(records: Records, first: Date, tail: Tail, found: Inspection) -> Bool {
-  found.result == :finding
-    and found.date < first
-    and not (records.aircraft.get(found.tail)?.joined is some(joined) and first <= joined)
-    and not history.is_clean_since(records.inspections, tail, found.date)
-}
-
-// It was already in the fleet at such a finding.
-spec fn is_late(records: Records, first: Date, tail: Tail) -> Bool {
-  records.is_in_fleet(tail) and any found in records.inspections {
-    is_left_unanswered(records, first, tail, found)
-      and not (records.aircraft.get(tail)?.joined is some(joined) and found.date < joined)
-  }
-}
-
-// It has left such a finding unanswered, and had itself joined before `first`.
-spec fn can_be_overdue(records: Records, first: Date, tail: Tail) -> Bool {
-  not (records.aircraft.get(tail)?.joined is some(joined) and first <= joined)
-    and any found in records.inspections { is_left_unanswered(records, first, tail, found) }
-}
-
 pub fn Progress.make(
   records: Records,
   percent: Percent,
@@ -103,7 +79,7 @@ pub fn Progress.make(
   // Whatever the sampler says, an escalation can't overrun its interval without a word.
   claim if succeeds {
     every tail: Tail {
-      if is_late(records, interval.first, tail) {
+      if must_be_overdue(records, interval.first, tail) {
         any visit in result.to_inspect { visit.tail == tail and visit.due < records.date }
       }
     }
@@ -112,7 +88,7 @@ pub fn Progress.make(
   // No aircraft is overdue for what the airline couldn't have acted on before this interval.
   claim if succeeds {
     every visit in result.to_inspect {
-      if visit.due < records.date { can_be_overdue(records, interval.first, visit.tail) }
+      if visit.due < records.date { may_be_overdue(records, interval.first, visit.tail) }
     }
   }
 
@@ -129,20 +105,9 @@ pub fn Progress.make(
   basis = Plan.make(records, percent, away)
   done = list_done(basis, interval)
   highest = standings.highest_time(records, interval.first)
-  owed = if basis.escalation is :open(_, awaiting) {
-    due_dates.owed_since(records, awaiting, basis.joined_in_escalation)
-  } else {
-    Map<Tail, Date>()
-  }
-
-  prove every tail, since in owed {
-    if since < interval.first { can_be_overdue(records, interval.first, tail) }
-  } by {
-    arrears_are_old(records, basis.joined_in_escalation, interval.first, tail, since)
-  }
-
+  due_dates = DueDates.find(records, basis, interval)
   chosen = choose(basis, interval, done, highest)
-  to_inspect = visits_by_due_date(basis, interval, chosen, highest, owed)
+  to_inspect = visits_by_due_date(basis, interval, chosen, highest, due_dates)
   prove every tail: Tail {
     done.has(tail) == earns_credit(records, basis.escalation, interval.first, tail)
   } by {
@@ -151,14 +116,6 @@ pub fn Progress.make(
 
   prove every tail in highest { done.has(tail) or chosen.has(tail) } by {
     highest_time_is_sampled(records, basis, interval, tail)
-  }
-
-  prove every tail: Tail {
-    if is_late(records, interval.first, tail) {
-      chosen.has(tail) and owed.get(tail) is some(since) and since < interval.first
-    }
-  } by {
-    late_is_awaited(records, basis, interval.first, tail)
   }
 
   prove if basis.escalation is :open(_, _) {
@@ -229,26 +186,24 @@ fn visits_by_due_date(
   interval: Interval,
   chosen: [Tail],
   highest: Set<Tail>,
-  owed: Map<Tail, Date>,
+  due_dates: DueDates,
 ) -> List<Visit> {
   claim result.size == chosen.size
   claim if chosen.all_distinct(tail => tail) { result.all_distinct(visit => visit.tail) }
   claim every visit in result { chosen.has(visit.tail) }
   claim every visit in result {
-    visit.due == interval.last or (owed.get(visit.tail) is some(since) and since < interval.first)
+    visit.due == due_dates.interval.last or due_dates.is_overdue(visit.tail)
   }
 
   claim every tail in chosen {
     any visit in result {
-      visit.tail == tail
-        and (visit.due < interval.first)
-          == (owed.get(tail) is some(since) and since < interval.first)
+      visit.tail == tail and (visit.due < due_dates.interval.first) == due_dates.is_overdue(tail)
     }
   }
 
   visits = chosen.map(tail => {
-    due = if owed.get(tail) is some(since) { interval.deadline_for(since) } else { interval.last }
-    Visit { tail, due, has_most: highest.has(tail) and not was_inspected(basis, interval, tail) }
+    has_most = highest.has(tail) and not was_inspected(basis, interval, tail)
+    Visit { tail, due: due_dates.of(tail), has_most }
   })
 
   // The sort is stable, so aircraft that are due together stay in the sample's order.
@@ -266,22 +221,15 @@ fn tally_previous(records: Records, percent: Percent, interval: Interval) -> Tal
   }
 }
 
-// What the lemmas below need to know of a checked Plan.
-spec fn is_plan_of(records: Records, basis: Plan) -> Bool {
-  (every tail: Tail { basis.fleet.has(tail) == records.is_in_fleet(tail) })
-    and (every tail, standing in basis.fleet { standings.is_true(records, tail, standing) })
-    and escalations.is_true(records, basis.escalation)
-}
-
 proof fn credit_is_earned(records: Records, basis: Plan, interval: Interval, tail: Tail) {
-  require is_plan_of(records, basis)
+  require basis.agrees_with(records)
   claim is_done(basis, interval, tail)
     == earns_credit(records, basis.escalation, interval.first, tail)
 }
 
 // Until it's inspected in the interval, a highest-time aircraft also has the most hours today.
 proof fn highest_time_is_sampled(records: Records, basis: Plan, interval: Interval, tail: Tail) {
-  require is_plan_of(records, basis), standings.is_highest_time(records, interval.first, tail)
+  require basis.agrees_with(records), standings.is_highest_time(records, interval.first, tail)
   claim is_done(basis, interval, tail) or basis.sample.has(tail)
 
   prove every each, standing in basis.fleet {
@@ -292,22 +240,4 @@ proof fn highest_time_is_sampled(records: Records, basis: Plan, interval: Interv
   } by {
     standings.compares_counts(records, interval.first, each, standing)
   }
-}
-
-proof fn late_is_awaited(records: Records, basis: Plan, first: Date, tail: Tail) {
-  require is_plan_of(records, basis)
-  claim if is_late(records, first, tail) {
-    basis.escalation is :open(_, awaiting) and awaiting.has(tail)
-  }
-}
-
-proof fn arrears_are_old(
-  records: Records,
-  joined_in_escalation: Set<Tail>,
-  first: Date,
-  tail: Tail,
-  since: Date,
-) {
-  require due_dates.is_owed_since(records, joined_in_escalation, tail, since)
-  claim if since < first { can_be_overdue(records, first, tail) }
 }
