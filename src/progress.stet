@@ -31,24 +31,6 @@ pub type Progress {
   // The sample is at least the required percentage of the fleet.
   claim (@done.size + @to_inspect.size) * 10_000 >= @basis.percent.units * @basis.fleet.size
 
-spec fn Progress.has(self, tail: Tail) -> Bool {
-  @done.has(tail) or any visit in @to_inspect { visit.tail == tail }
-}
-
-// It's in the fleet and has a result in this interval. While an escalation is open, that has to be
-// on a later day than every finding, which also means that it's clean.
-spec fn earns_credit(records: Records, escalation: Escalation, first: Date, tail: Tail) -> Bool {
-  records.is_in_fleet(tail) and any inspection in records.inspections {
-    inspection.tail == tail
-      and first <= inspection.date
-      and if escalation is :open(_, _) {
-        inspection.result == :clean and every found in records.inspections {
-          if found.result == :finding { found.date < inspection.date }
-        }
-      }
-  }
-}
-
 pub fn Progress.make(
   records: Records,
   percent: Percent,
@@ -61,76 +43,25 @@ pub fn Progress.make(
   }
 
   claim if succeeds {
-    every tail: Tail {
-      result.done.has(tail) == earns_credit(records, result.basis.escalation, interval.first, tail)
-    }
+    result.basis.percent == percent and identical(result.basis.away, away)
   }
 
-  claim if succeeds {
-    every tail: Tail {
-      if standings.is_highest_time(records, interval.first, tail) { result.has(tail) }
-    }
-  }
-
-  claim if succeeds and result.basis.escalation is :open(_, _) {
-    every tail: Tail { result.has(tail) == records.is_in_fleet(tail) }
-  }
-
-  // Whatever the sampler says, an escalation can't overrun its interval without a word.
-  claim if succeeds {
-    every tail: Tail {
-      if must_be_overdue(records, interval.first, tail) {
-        any visit in result.to_inspect { visit.tail == tail and visit.due < records.date }
-      }
-    }
-  }
-
-  // No aircraft is overdue for what the airline couldn't have acted on before this interval.
-  claim if succeeds {
-    every visit in result.to_inspect {
-      if visit.due < records.date { may_be_overdue(records, interval.first, visit.tail) }
-    }
-  }
-
-  // An aircraft that's away is only listed if the sampling rules call for it.
-  claim if succeeds {
-    every visit in result.to_inspect {
-      not away.has(visit.tail)
-        or result.basis.escalation is :open(_, _)
-        or standings.is_highest_time(records, interval.first, visit.tail)
-        or not plan.can_fill(percent, result.basis.fleet.size, away, result.basis.fleet.keys())
-    }
-  }
+  claim if succeeds { result.credits_what_is_earned(records) }
+  claim if succeeds { result.has_the_required_aircraft(records) }
+  claim if succeeds { result.shows_who_is_overdue(records) }
+  claim if succeeds { result.passes_over_those_away(records) }
 
   basis = Plan.make(records, percent, away)
+  proof credit_is_earned(records, basis, interval)
+  proof highest_time_is_sampled(records, basis, interval)
+
   done = list_done(basis, interval)
   highest = standings.highest_time(records, interval.first)
   due_dates = DueDates.find(records, basis, interval)
   chosen = choose(basis, interval, done, highest)
   to_inspect = visits_by_due_date(basis, interval, chosen, highest, due_dates)
-  prove every tail: Tail {
-    done.has(tail) == earns_credit(records, basis.escalation, interval.first, tail)
-  } by {
-    credit_is_earned(records, basis, interval, tail)
-  }
-
-  prove every tail in highest { done.has(tail) or chosen.has(tail) } by {
-    highest_time_is_sampled(records, basis, interval, tail)
-  }
-
-  prove if basis.escalation is :open(_, _) {
-    every tail: Tail {
-      records.is_in_fleet(tail) == (done.has(tail) or chosen.has(tail))
-    }
-  }
-
-  Progress {
-    basis,
-    interval,
-    previous: tally_previous(records, percent, interval),
-    done,
-    to_inspect,
-  }
+  previous = tally_previous(records, percent, interval)
+  Progress { basis, interval, previous, done, to_inspect }
 }
 
 fn was_inspected(basis: Plan, interval: Interval, tail: Tail) -> Bool {
@@ -158,6 +89,12 @@ fn choose(basis: Plan, interval: Interval, done: [Tail], highest: Set<Tail>) -> 
   claim every tail in result { basis.ranked.has(tail) and not done.has(tail) }
   claim every tail in basis.sample {
     if basis.escalation is :open(_, _) or highest.has(tail) { done.has(tail) or result.has(tail) }
+  }
+
+  claim if basis.escalation is :open(_, _) {
+    every tail: Tail {
+      if basis.fleet.has(tail) { done.has(tail) or result.has(tail) }
+    }
   }
 
   claim (done.size + result.size) * 10_000 >= basis.percent.units * basis.fleet.size
@@ -221,16 +158,79 @@ fn tally_previous(records: Records, percent: Percent, interval: Interval) -> Tal
   }
 }
 
-proof fn credit_is_earned(records: Records, basis: Plan, interval: Interval, tail: Tail) {
+// The rest of this file is what `Progress.make` claims, and the lemmas that prove it.
+
+spec fn Progress.credits_what_is_earned(self, records: Records) -> Bool {
+  every tail: Tail {
+    @done.has(tail) == earns_credit(records, @basis.escalation, @interval.first, tail)
+  }
+}
+
+// It's in the fleet and has a result in this interval. While an escalation is open, that has to be
+// on a later day than every finding, which also means that it's clean.
+spec fn earns_credit(records: Records, escalation: Escalation, first: Date, tail: Tail) -> Bool {
+  records.is_in_fleet(tail) and any inspection in records.inspections {
+    inspection.tail == tail
+      and first <= inspection.date
+      and if escalation is :open(_, _) {
+        inspection.result == :clean and every found in records.inspections {
+          if found.result == :finding { found.date < inspection.date }
+        }
+      }
+  }
+}
+
+// The sample has each highest-time aircraft, and is the whole fleet while an escalation is open.
+spec fn Progress.has_the_required_aircraft(self, records: Records) -> Bool {
+  every tail: Tail {
+    (if standings.is_highest_time(records, @interval.first, tail) { @has(tail) })
+      and if @basis.escalation is :open(_, _) { @has(tail) == records.is_in_fleet(tail) }
+  }
+}
+
+spec fn Progress.has(self, tail: Tail) -> Bool {
+  @done.has(tail) or any visit in @to_inspect { visit.tail == tail }
+}
+
+// Whatever the sampler says, an escalation can't overrun its interval without a word. And no
+// aircraft is overdue for what the airline couldn't have acted on before this interval.
+spec fn Progress.shows_who_is_overdue(self, records: Records) -> Bool {
+  misses_none = every tail: Tail {
+    if must_be_overdue(records, @interval.first, tail) {
+      any visit in @to_inspect { visit.tail == tail and visit.due < records.date }
+    }
+  }
+
+  misses_none and every visit in @to_inspect {
+    if visit.due < records.date { may_be_overdue(records, @interval.first, visit.tail) }
+  }
+}
+
+// An aircraft that's away is only listed if the sampling rules call for it.
+spec fn Progress.passes_over_those_away(self, records: Records) -> Bool {
+  every visit in @to_inspect {
+    not @basis.away.has(visit.tail)
+      or @basis.escalation is :open(_, _)
+      or standings.is_highest_time(records, @interval.first, visit.tail)
+      or not plan.can_fill(@basis.percent, @basis.fleet.size, @basis.away, @basis.fleet.keys())
+  }
+}
+
+proof fn credit_is_earned(records: Records, basis: Plan, interval: Interval) {
   require basis.agrees_with(records)
-  claim is_done(basis, interval, tail)
-    == earns_credit(records, basis.escalation, interval.first, tail)
+  claim every tail: Tail {
+    is_done(basis, interval, tail) == earns_credit(records, basis.escalation, interval.first, tail)
+  }
 }
 
 // Until it's inspected in the interval, a highest-time aircraft also has the most hours today.
-proof fn highest_time_is_sampled(records: Records, basis: Plan, interval: Interval, tail: Tail) {
-  require basis.agrees_with(records), standings.is_highest_time(records, interval.first, tail)
-  claim is_done(basis, interval, tail) or basis.sample.has(tail)
+proof fn highest_time_is_sampled(records: Records, basis: Plan, interval: Interval) {
+  require basis.agrees_with(records)
+  claim every tail: Tail {
+    if standings.is_highest_time(records, interval.first, tail) {
+      is_done(basis, interval, tail) or basis.sample.has(tail)
+    }
+  }
 
   prove every each, standing in basis.fleet {
     standing.hours_since.units <= standings.hours_since_before(records, interval.first, each)
