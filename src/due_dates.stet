@@ -99,7 +99,7 @@ fn owed_since(
     unanswered = first_from(notices, last_clean.get(tail)) else fail WrongAnswer.wrong_awaited
     joined = records.aircraft.get(tail)?.joined else unanswered.found_on
     owed[tail] = if joined <= unanswered.found_on {
-      // It was already in the fleet at the finding.
+      // It was already in the fleet at the finding, or has been there from the start.
       unanswered.effective_on
     } else if joined_in_escalation.has(tail) {
       // It joined later, during an escalation, and owes nothing from before that day.

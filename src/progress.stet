@@ -232,12 +232,14 @@ proof fn highest_time_is_sampled(records: Records, basis: Plan, interval: Interv
     }
   }
 
+  // No aircraft has more hours today than by the count that decides who's highest-time.
   prove every each, standing in basis.fleet {
     standing.hours_since.units <= standings.hours_since_before(records, interval.first, each)
       and (was_inspected(basis, interval, each)
         or standing.hours_since.units
           == standings.hours_since_before(records, interval.first, each))
   } by {
+    // Only a result in this interval can make them differ.
     standings.compares_counts(records, interval.first, each, standing)
   }
 }
