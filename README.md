@@ -70,7 +70,7 @@ The sample is now the aircraft done plus those to inspect. An aircraft in the fl
 
 The sample always has the *highest-time* aircraft. Those have the most hours now since their last inspection before this interval, so inspecting one doesn't promote the next. Here that's N102FA, which is done.
 
-An escalation *awaits* each aircraft in the fleet that has had no clean result since the latest finding. Such an aircraft is due at the end of the interval of the earliest finding that it hasn't answered with a clean result, and is marked OVERDUE after that. Any other is due at the end of this interval.
+An escalation *awaits* each aircraft in the fleet that has had no clean result since the latest finding. Such an aircraft is due at the end of the interval of the earliest finding that it hasn't answered with a clean result, and is marked OVERDUE after that. A finding counts later, or not at all, if it's from before either aircraft joined, as NOTES.md explains. Any other aircraft is due at the end of this interval.
 
 ### Aircraft that are away
 If an aircraft can't be had, as when it's in storage or out on lease, add `--away TAIL`. Give it once for each aircraft, with or without intervals. The planner passes over it, and the next by hours takes its place. With `--away n101fa`, the first example gives:
