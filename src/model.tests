@@ -112,7 +112,7 @@ test "each day's plan matches the model" (
   for event in history + [:next_day] {
     model.apply(event)
 
-    // An empty fleet is refused, which records.tests covers.
+    // An empty fleet is refused, which cross_checks.tests covers.
     if event is :next_day and model.fleet().size > 0 { model.check(percent, is_reversed, is_away) }
   }
 }
